@@ -1,0 +1,14 @@
+# Notes
+
+## Open questions about the spec
+- **Does a size "save nothing" when it only loses to the sparse form?** A sketch of 2,000 numbers is shorter than a million coordinates, but longer than a list of 50 nonzeros. We refuse only a size that isn't below the number of coordinates, since sparse data would otherwise seldom get a mapping. A fit says whether it also beats the sparse form.
+- **Is the tolerance on distances or on their squares?** We took distances: 0.1 allows 90% to 110%.
+
+## Rules that must always hold
+1. For whole numbers, the unscaled projection of a sum is exactly the sum of the projections. A number that doesn't fit is refused, and never wraps.
+2. A vector gives the same result whether I pass it in sparse or dense form.
+3. Outputs of different mappings are never compared, added or updated together.
+4. I'm never given a mapping that saves nothing. I'm told instead.
+5. A mapping that's chosen for me keeps my examples' distances within my tolerance, and the distortion that I'm shown is the one that it really has.
+6. Updating a coordinate gives what projecting the changed vector would, and a refused update changes nothing.
+7. The same seed, sizes and method give the same mapping on every run, so what I stored stays comparable.
