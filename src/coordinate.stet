@@ -1,0 +1,35 @@
+// The two kinds of number that a vector can hold: Int, which is exact, and F64.
+
+pub trait Coordinate: Number {
+  // The most that the magnitudes of a vector's coordinates may add up to. A projection only adds
+  // and subtracts coordinates, each at most once for an output, so under this limit it can't
+  // overflow.
+  const max_total: Self
+
+  is_valid(self) -> Bool uses nothing
+
+  // These return none if the result overflows.
+  plus(self, other: Self) -> Self? uses nothing
+  minus(self, other: Self) -> Self? uses nothing
+}
+
+Int is Coordinate {
+  max_total = Int.max_value()
+
+  fn is_valid(self) -> Bool { true }
+  fn plus(self, other: Int) -> Int? { @checked_add(other) }
+  fn minus(self, other: Int) -> Int? { @checked_sub(other) }
+}
+
+F64 is Coordinate {
+  // This leaves room for rounding, and for the distance between two such vectors.
+  max_total = 1e307
+
+  fn is_valid(self) -> Bool { @is_finite() }
+  fn plus(self, other: F64) -> F64? { finite(self + other) }
+  fn minus(self, other: F64) -> F64? { finite(self - other) }
+}
+
+fn finite(number: F64) -> F64? {
+  if number.is_finite() { number } else { none }
+}

@@ -1,0 +1,20 @@
+// Every reason for which the package refuses a call.
+
+pub type Problem =
+  | not_finite(index: Int)
+  | too_large
+  | index_out_of_range(index: Int, size: Int)
+  | repeated_index(index: Int)
+  | wrong_size(expected: Int, found: Int)
+
+Problem is Shown {
+  fn text(self) -> Text {
+    match self {
+      :not_finite(index) => "coordinate {index} isn't a finite number"
+      :too_large => "the numbers are too large to add up"
+      :index_out_of_range(index, size) => "there's no coordinate {index} in a vector of {size}"
+      :repeated_index(index) => "coordinate {index} is given twice"
+      :wrong_size(expected, found) => "expected a vector of {expected} coordinates, not {found}"
+    }
+  }
+}

@@ -1,0 +1,79 @@
+// The long vectors that go into a mapping.
+
+import ./coordinate { Coordinate }
+import ./problem { Problem }
+
+// A vector whose numbers have been checked. How it's stored depends only on its coordinates, and
+// not on the form that they came in, so nothing that reads it can tell the two forms apart.
+pub type Vector<T: Coordinate> {
+  pub readonly size: Size,
+  pub readonly nonzero_count: Size,
+  internal readonly storage: Storage<T>,
+}
+
+Vector is Equal
+
+// Sparse entries are in order of index, and none is zero.
+internal type Storage<T: Coordinate> = dense(List<T>) | sparse(List<(Int, T)>)
+
+// Makes a vector from all of its coordinates.
+pub fn Vector.dense(take values: List<T>) -> Vector<T> fails Problem {
+  var total: T = 0, nonzero_count: Size = 0
+  for index, value in values {
+    total = add_magnitude(total, index, value)
+    nonzero_count += Int(value != 0)
+  }
+
+  size = values.size
+  if is_kept_sparse(nonzero_count, size) {
+    return Vector { size, nonzero_count, storage: :sparse(nonzero_entries(values)) }
+  }
+
+  Vector { size, nonzero_count, storage: :dense(values) }
+}
+
+// Makes a vector of `size` coordinates from (index, value) pairs, in any order. The rest are zero.
+pub fn Vector.sparse(size: Size, take entries: List<(Int, T)>) -> Vector<T> fails Problem {
+  var sorted = entries, total: T = 0
+  sorted.sort_by_int(entry => entry.0)
+  for at, (index, value) in sorted {
+    if not (0 <= index < size) { fail :index_out_of_range(index, size) }
+
+    // Some formats add up such entries and others keep the last, so either guess could be wrong.
+    if at > 0 and sorted[at - 1].0 == index { fail :repeated_index(index) }
+    total = add_magnitude(total, index, value)
+  }
+
+  sorted.retain(entry => entry.1 != 0)
+  nonzero_count = sorted.size
+  if is_kept_sparse(nonzero_count, size) {
+    return Vector { size, nonzero_count, storage: :sparse(sorted) }
+  }
+
+  Vector { size, nonzero_count, storage: :dense(spread(size, sorted)) }
+}
+
+// Walking a list of entries takes several times as long for each as walking plain numbers does.
+fn is_kept_sparse(nonzero_count: Size, size: Size) -> Bool { nonzero_count <= size / 8 }
+
+inline fn add_magnitude<T: Coordinate>(total: T, index: Int, value: T) -> T fails Problem {
+  if not value.is_valid() { fail :not_finite(index) }
+  sum = (if value < 0 { total.minus(value) } else { total.plus(value) }) else fail :too_large
+  if sum > T.max_total { fail :too_large }
+  sum
+}
+
+fn nonzero_entries<T: Coordinate>(values: [T]) -> List<(Int, T)> {
+  var entries = List<(Int, T)>()
+  for index, value in values {
+    if value != 0 { entries.push((index, value)) }
+  }
+
+  entries
+}
+
+fn spread<T: Coordinate>(size: Size, entries: [(Int, T)]) -> List<T> {
+  var values = List<T>.filled(size, 0)
+  for (index, value) in entries { values[index] = value }
+  values
+}
