@@ -6,6 +6,8 @@ pub type Problem =
   | index_out_of_range(index: Int, size: Int)
   | repeated_index(index: Int)
   | wrong_size(expected: Int, found: Int)
+  | empty_output
+  | saves_nothing(output_size: Int, input_size: Int)
 
 Problem is Shown {
   fn text(self) -> Text {
@@ -15,6 +17,9 @@ Problem is Shown {
       :index_out_of_range(index, size) => "there's no coordinate {index} in a vector of {size}"
       :repeated_index(index) => "coordinate {index} is given twice"
       :wrong_size(expected, found) => "expected a vector of {expected} coordinates, not {found}"
+      :empty_output => "a mapping needs at least one output"
+      :saves_nothing(output_size, input_size) =>
+        "{output_size} outputs would save nothing on vectors of {input_size} coordinates"
     }
   }
 }

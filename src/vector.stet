@@ -53,6 +53,16 @@ pub fn Vector.sparse(size: Size, take entries: List<(Int, T)>) -> Vector<T> fail
   Vector { size, nonzero_count, storage: :dense(spread(size, sorted)) }
 }
 
+// Calls `visit` with the index and the value of each coordinate that isn't zero, in order of index.
+internal inline fn Vector.each_nonzero(self, visit: fn(Int, T)) {
+  match @storage {
+    :dense(values) => for index, value in values {
+      if value != 0 { visit(index, value) }
+    }
+    :sparse(entries) => for (index, value) in entries { visit(index, value) }
+  }
+}
+
 // Walking a list of entries takes several times as long for each as walking plain numbers does.
 fn is_kept_sparse(nonzero_count: Size, size: Size) -> Bool { nonzero_count <= size / 8 }
 

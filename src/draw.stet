@@ -1,0 +1,19 @@
+// Random words that can be read in any order, so that a mapping needs no stored matrix. This is
+// SplitMix64. Any change here changes every mapping, and spoils the sketches that users have kept.
+
+// Returns word number `position` of the stream that `key` names. A word can be the key of another
+// stream.
+internal fn word(key: u64, position: Int) -> u64 {
+  state = key +% ((u64.wrap(position) +% 1) *% 0x9e37_79b9_7f4a_7c15)
+  first = (state ^ (state >> 30)) *% 0xbf58_476d_1ce4_e5b9
+  second = (first ^ (first >> 27)) *% 0x94d0_49bb_1331_11eb
+  second ^ (second >> 31)
+}
+
+// The seed is mixed first, so that no simple relation between two seeds makes their streams
+// overlap.
+internal fn key_of_seed(seed: Int) -> u64 { word(u64.wrap(seed), 0) }
+
+// These are SplitMix64's published outputs for the seed 1234567.
+expect word(1_234_567, 0) == 6_457_827_717_110_365_317
+expect word(1_234_567, 1) == 3_203_168_211_198_807_973

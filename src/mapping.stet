@@ -1,0 +1,37 @@
+// A random matrix of 1s, -1s and 0s, which is worked out from its seed as it's needed.
+
+import ./coordinate { Coordinate }
+import ./draw
+import ./problem { Problem }
+import ./signs
+import ./sketch { Sketch }
+import ./vector { Vector }
+
+pub type Method = signs
+
+// Two mappings are the same if these four fields are.
+pub type Mapping {
+  pub readonly method: Method,
+  pub readonly seed: Int,
+  pub readonly input_size: Size,
+  pub readonly output_size: Size,
+} where 1 <= output_size < input_size
+
+Mapping is Equal
+
+// Makes a mapping of a size that you choose, which is checked against no examples.
+pub fn Mapping.new(method: Method, seed: Int, input_size: Size, output_size: Int) -> Mapping
+    fails Problem {
+  if output_size < 1 { fail :empty_output }
+  if output_size >= input_size { fail :saves_nothing(output_size, input_size) }
+  Mapping { method, seed, input_size, output_size }
+}
+
+pub fn Mapping.project<T: Coordinate>(self, vector: Vector<T>) -> Sketch<T> fails Problem {
+  if vector.size != @input_size { fail :wrong_size(@input_size, vector.size) }
+
+  key = draw.key_of_seed(@seed)
+  var values = List<T>.filled(@output_size, 0)
+  vector.each_nonzero((column, value) => signs.add_column(edit values, key, column, value))
+  Sketch { made_by: self, values }
+}

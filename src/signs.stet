@@ -1,0 +1,17 @@
+// Random signs: every entry of the matrix is 1 or -1, at random (Achlioptas, 2003).
+
+import ./coordinate { Coordinate }
+import ./draw
+
+// Adds `value` times a column to `out`. Each word of the column's stream has the signs of 64 rows.
+internal simd fn add_column<T: Coordinate>(edit out: [T], key: u64, column: Int, value: T) {
+  column_key = draw.word(key, column)
+  negated = 0 - value
+  for group in 0..out.size.ceil_div(64) {
+    bits = draw.word(column_key, group)
+    edit rows = out[group * 64..min(group * 64 + 64, out.size)]
+    for at in 0..rows.size {
+      rows[at] += if (bits >> at) & 1 == 1 { negated } else { value }
+    }
+  }
+}

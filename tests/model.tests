@@ -1,0 +1,32 @@
+// Each method's matrix, written out slowly from its definition. It shares no code with the package.
+
+import shrink { Mapping }
+
+// The output of SplitMix64 at a position, counting from 0.
+fn splitmix(seed: u64, position: Int) -> u64 {
+  var z = seed +% (0x9e37_79b9_7f4a_7c15 *% u64(position + 1))
+  z = (z ^ (z >> 30)) *% 0xbf58_476d_1ce4_e5b9
+  z = (z ^ (z >> 27)) *% 0x94d0_49bb_1331_11eb
+  z ^ (z >> 31)
+}
+
+fn random_sign(stream: u64, position: Int) -> Int {
+  if (splitmix(stream, position / 64) >> (position % 64)) % 2 == 0 { 1 } else { -1 }
+}
+
+pub fn column(mapping: Mapping, index: Int) -> List<Int> {
+  key = splitmix(u64.wrap(mapping.seed), 0)
+  match mapping.method {
+    :signs => List.filled_by(mapping.output_size, row => random_sign(splitmix(key, index), row))
+  }
+}
+
+// The matrix times a vector, which is given as (index, value) pairs.
+pub fn product(mapping: Mapping, entries: [(Int, Int)]) -> List<Int> {
+  var out = List.filled(mapping.output_size, 0)
+  for (index, value) in entries {
+    for row, entry in column(mapping, index) { out[row] += entry * value }
+  }
+
+  out
+}
