@@ -11,6 +11,9 @@ pub trait Coordinate: Number {
   // These return none if the result overflows.
   plus(self, other: Self) -> Self? uses nothing
   minus(self, other: Self) -> Self? uses nothing
+
+  // Subtracts before it rounds, so that large whole numbers that are close can still be told apart.
+  gap(self, other: Self) -> F64 uses nothing
 }
 
 Int is Coordinate {
@@ -19,6 +22,10 @@ Int is Coordinate {
   fn is_valid(self) -> Bool { true }
   fn plus(self, other: Int) -> Int? { @checked_add(other) }
   fn minus(self, other: Int) -> Int? { @checked_sub(other) }
+
+  fn gap(self, other: Int) -> F64 {
+    if @checked_sub(other) is some(exact) { F64(exact) } else { F64(self) - F64(other) }
+  }
 }
 
 F64 is Coordinate {
@@ -28,6 +35,7 @@ F64 is Coordinate {
   fn is_valid(self) -> Bool { @is_finite() }
   fn plus(self, other: F64) -> F64? { finite(self + other) }
   fn minus(self, other: F64) -> F64? { finite(self - other) }
+  fn gap(self, other: F64) -> F64 { self - other }
 }
 
 fn finite(number: F64) -> F64? {

@@ -27,6 +27,13 @@ pub fn Mapping.new(method: Method, seed: Int, input_size: Size, output_size: Int
   Mapping { method, seed, input_size, output_size }
 }
 
+// The number of entries in each column that aren't zero. On average, the matrix multiplies a
+// squared distance by this.
+internal fn Mapping.column_weight(self) -> Size { @output_size }
+
+// Multiply an unscaled projection by this to get one whose distances match the original ones.
+pub fn Mapping.scale(self) -> F64 { 1.0 / F64(@column_weight()).sqrt() }
+
 pub fn Mapping.project<T: Coordinate>(self, vector: Vector<T>) -> Sketch<T> fails Problem {
   if vector.size != @input_size { fail :wrong_size(@input_size, vector.size) }
 

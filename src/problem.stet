@@ -8,6 +8,7 @@ pub type Problem =
   | wrong_size(expected: Int, found: Int)
   | empty_output
   | saves_nothing(output_size: Int, input_size: Int)
+  | different_mappings
 
 Problem is Shown {
   fn text(self) -> Text {
@@ -20,6 +21,7 @@ Problem is Shown {
       :empty_output => "a mapping needs at least one output"
       :saves_nothing(output_size, input_size) =>
         "{output_size} outputs would save nothing on vectors of {input_size} coordinates"
+      :different_mappings => "outputs of different mappings can't be used together"
     }
   }
 }

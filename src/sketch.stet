@@ -1,7 +1,9 @@
 // The short vectors that come out of a mapping.
 
 import ./coordinate { Coordinate }
+import ./euclid
 import ./mapping { Mapping }
+import ./problem { Problem }
 
 // A projected vector, which remembers the mapping that made it. Its fields are hidden so that other
 // packages can't use `==`, which would answer for sketches of different mappings too.
@@ -12,3 +14,41 @@ pub fn Sketch.mapping(self) -> Mapping { @made_by }
 
 // The projection before it's scaled. Each number is a sum of coordinates and their negations.
 pub fn Sketch.unscaled(self) -> [T] { @values }
+
+// The projection as an ordinary vector, for other code such as a search index. Nothing stops you
+// from comparing these across mappings.
+pub fn Sketch.scaled(self) -> List<F64> {
+  scale = @made_by.scale()
+  @values.map(value => F64(value) * scale)
+}
+
+// Estimates the original vector's length.
+pub fn Sketch.length(self) -> F64 { euclid.length(@values, @made_by.column_weight()) }
+
+// Estimates the distance between the two original vectors.
+pub fn Sketch.distance(self, other: Sketch<T>) -> F64 fails Problem {
+  if other.made_by != @made_by { fail :different_mappings }
+  euclid.distance(@values, other.values, @made_by.column_weight())
+}
+
+// The sketch of the sum of the two original vectors.
+pub fn Sketch.plus(self, other: Sketch<T>) -> Sketch<T> fails Problem {
+  @combined(other, (a, b) => a.plus(b))
+}
+
+// The sketch of the difference of the two original vectors.
+pub fn Sketch.minus(self, other: Sketch<T>) -> Sketch<T> fails Problem {
+  @combined(other, (a, b) => a.minus(b))
+}
+
+inline fn Sketch.combined(self, other: Sketch<T>, combine: fn(T, T) -> T?) -> Sketch<T>
+    fails Problem {
+  if other.made_by != @made_by { fail :different_mappings }
+
+  var values = List<T>()
+  for row, value in @values {
+    values.push(combine(value, other.values[row]) else fail :too_large)
+  }
+
+  Sketch { made_by: @made_by, values }
+}

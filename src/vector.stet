@@ -1,6 +1,7 @@
 // The long vectors that go into a mapping.
 
 import ./coordinate { Coordinate }
+import ./euclid
 import ./problem { Problem }
 
 // A vector whose numbers have been checked. How it's stored depends only on its coordinates, and
@@ -53,6 +54,26 @@ pub fn Vector.sparse(size: Size, take entries: List<(Int, T)>) -> Vector<T> fail
   Vector { size, nonzero_count, storage: :dense(spread(size, sorted)) }
 }
 
+// The Euclidean distance from zero.
+pub fn Vector.length(self) -> F64 {
+  match @storage {
+    :dense(values) => euclid.length(values)
+    :sparse(entries) => euclid.length(entries.map(entry => entry.1))
+  }
+}
+
+// The Euclidean distance, which a mapping roughly keeps.
+pub fn Vector.distance(self, other: Vector<T>) -> F64 fails Problem {
+  if other.size != @size { fail :wrong_size(@size, other.size) }
+
+  match (@storage, other.storage) {
+    (:dense(a), :dense(b)) => euclid.distance(a, b)
+    (:dense(a), :sparse(b)) => euclid.distance(a, spread(@size, b))
+    (:sparse(a), :dense(b)) => euclid.distance(spread(@size, a), b)
+    (:sparse(a), :sparse(b)) => euclid.length(gaps(a, b))
+  }
+}
+
 // Calls `visit` with the index and the value of each coordinate that isn't zero, in order of index.
 internal inline fn Vector.each_nonzero(self, visit: fn(Int, T)) {
   match @storage {
@@ -86,4 +107,27 @@ fn spread<T: Coordinate>(size: Size, entries: [(Int, T)]) -> List<T> {
   var values = List<T>.filled(size, 0)
   for (index, value) in entries { values[index] = value }
   values
+}
+
+// The gap at each index that either list has.
+fn gaps<T: Coordinate>(a: [(Int, T)], b: [(Int, T)]) -> List<F64> {
+  var found = List<F64>(), next: Size = 0
+  for (index, value) in a {
+    while next < b.size and b[next].0 < index {
+      decreases b.size - next
+
+      found.push(F64(b[next].1))
+      next += 1
+    }
+
+    if next < b.size and b[next].0 == index {
+      found.push(value.gap(b[next].1))
+      next += 1
+    } else {
+      found.push(F64(value))
+    }
+  }
+
+  for (_, value) in b[next..] { found.push(F64(value)) }
+  found
 }

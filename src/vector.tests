@@ -37,3 +37,19 @@ test "magnitudes may add up to the limit, and no more" {
   expect Vector<F64>.dense([1e307]) succeeds
   expect Vector<F64>.dense([1e307, -1e306]) fails :too_large
 }
+
+test "a distance is the root of the summed squares" (a: List<(u8, i8)>, b: List<(u8, i8)>) {
+  // Any mix of the two kinds of storage comes up at these sizes.
+  size = each(12, 40, 256)
+  var first = List.filled(size, 0), second = List.filled(size, 0)
+  for (index, value) in a { first[Int(index) % size] = value }
+  for (index, value) in b { second[Int(index) % size] = value }
+
+  squares = List.filled_by(size, index => (first[index] - second[index]).pow(2))
+  expect Vector.dense(first).distance(Vector.dense(second)) == F64(squares.sum()).sqrt()
+  expect Vector.dense(first).length() == F64(first.sum(value => value * value)).sqrt()
+}
+
+test "vectors of different sizes have no distance" {
+  expect Vector<Int>.dense([1]).distance(Vector<Int>.dense([1, 0])) fails :wrong_size(1, 2)
+}

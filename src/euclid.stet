@@ -1,0 +1,27 @@
+// Euclidean lengths and distances, for numbers of any magnitude. The squares are summed, and
+// divided by `weight` before the root is taken.
+
+import math
+import ./coordinate { Coordinate }
+
+internal fn length<T: Coordinate>(values: [T], weight: Size = 1) -> F64 {
+  root(weight, factor => math.sum_of(values, value => square(F64(value) * factor)))
+}
+
+internal fn distance<T: Coordinate>(a: [T], b: [T], weight: Size = 1) -> F64 {
+  require a.size == b.size
+
+  root(weight, factor => math.sum_of_pairs(a, b, (x, y) => square(x.gap(y) * factor)))
+}
+
+inline fn square(number: F64) -> F64 { number * number }
+
+// A square overflows above 1e154 and vanishes below 1e-162. If that may have happened, the numbers
+// are summed again after they're multiplied by a power of two, which is exact.
+inline fn root(weight: Size, sum_of_squares: fn(F64) -> F64) -> F64 {
+  sum = sum_of_squares(1.0)
+  if 1e-200 <= sum <= F64.max_value() { return (sum / F64(weight)).sqrt() }
+
+  factor = F64(1.0).ldexp(if sum < 1.0 { 600 } else { -600 })
+  (sum_of_squares(factor) / F64(weight)).sqrt() / factor
+}

@@ -1,0 +1,55 @@
+import math
+import shrink { Mapping, Method, Vector }
+import ./cases { Density, Shape, whole_numbers }
+
+test "the projection of a sum is the sum of the projections" (
+  shape: Shape,
+  first: (Density, Int),
+  second: (Density, Int),
+) {
+  mapping = shape.mapping()
+  size = mapping.input_size
+  a = whole_numbers(size, first.0, first.1)
+  b = whole_numbers(size, second.0, second.1)
+  sum = mapping.project(Vector.dense(List.filled_by(size, index => a[index] + b[index])))
+  (sketch_a, sketch_b) = (mapping.project(Vector.dense(a)), mapping.project(Vector.dense(b)))
+  expect sketch_a.plus(sketch_b).unscaled() == sum.unscaled()
+  expect sum.minus(sketch_b).unscaled() == sketch_a.unscaled()
+}
+
+test "a sum that doesn't fit is refused" {
+  mapping = Mapping(each(Method.all), 1, 9, 4)
+  large = mapping.project(Vector.sparse(9, [(2, Int.max_value())]))
+  opposite = mapping.project(Vector.sparse(9, [(2, -Int.max_value())]))
+  expect large.plus(large) fails :too_large
+  expect large.minus(opposite) fails :too_large
+  expect large.plus(opposite).length() == 0.0
+
+  var doubled = mapping.project(Vector.sparse(9, [(2, 1e307)]))
+  for _ in 0..4 { doubled = doubled.plus(doubled) }
+  expect doubled.plus(doubled) fails :too_large
+}
+
+test "outputs of different mappings refuse to be used together" {
+  (method, other_method) = (each(Method.all), each(Method.all))
+  (seed, input_size, output_size) = each((1, 9, 4), (2, 9, 4), (1, 10, 4), (1, 9, 5))
+  a = Mapping(method, 1, 9, 4).project(Vector.sparse(9, [(0, 1)]))
+  b = Mapping(other_method, seed, input_size, output_size)
+    .project(Vector.sparse(input_size, [(0, 1)]))
+  if method == other_method and (seed, input_size, output_size) == (1, 9, 4) {
+    expect a.distance(b) == 0.0
+  } else {
+    expect a.distance(b) fails :different_mappings
+    expect a.plus(b) fails :different_mappings
+    expect a.minus(b) fails :different_mappings
+  }
+}
+
+test "a vector with one coordinate keeps its length exactly" (shape: Shape, index: u16) {
+  mapping = shape.mapping()
+  size = mapping.input_size
+  sketch = mapping.project(Vector.sparse(size, [(Int(index) % size, -7)]))
+  opposite = mapping.project(Vector.sparse(size, [(Int(index) % size, 3)]))
+  expect sketch.length() == 7.0 and sketch.distance(opposite) == 10.0
+  expect math.dot(sketch.scaled(), sketch.scaled()).is_near(49.0, 1e-9)
+}
