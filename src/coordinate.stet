@@ -1,5 +1,7 @@
 // The two kinds of number that a vector can hold: Int, which is exact, and F64.
 
+import ./problem { Problem }
+
 pub trait Coordinate: Number {
   // The most that the magnitudes of a vector's coordinates may add up to. A projection only adds
   // and subtracts coordinates, each at most once for an output, so under this limit it can't
@@ -40,4 +42,26 @@ F64 is Coordinate {
 
 fn finite(number: F64) -> F64? {
   if number.is_finite() { number } else { none }
+}
+
+// Checks the coordinate at `index`, and adds its magnitude to the total of those before it.
+internal inline fn add_magnitude<T: Coordinate>(total: T, index: Int, value: T) -> T fails Problem {
+  if not value.is_valid() { fail :not_finite(index) }
+  sum = (if value < 0 { total.minus(value) } else { total.plus(value) }) else fail :too_large
+  if sum > T.max_total { fail :too_large }
+  sum
+}
+
+// Negating first keeps the overflow guard out of the branch, so loops that call this use vectors.
+internal inline fn signed<T: Coordinate>(value: T, is_negative: Bool) -> T {
+  negated = 0 - value
+  if is_negative { negated } else { value }
+}
+
+// Whether `change` can be added to `value` with the sign that `is_negative` gives. The sign takes
+// longer to find than both sums do, so it's only asked for when it matters.
+internal inline fn has_room<T: Coordinate>(value: T, change: T, is_negative: fn() -> Bool) -> Bool {
+  can_add = value.plus(change) is not none
+  can_subtract = value.minus(change) is not none
+  (can_add and can_subtract) or if is_negative() { can_subtract } else { can_add }
 }

@@ -14,6 +14,11 @@ internal fn word(key: u64, position: Int) -> u64 {
 // overlap.
 internal fn key_of_seed(seed: Int) -> u64 { word(u64.wrap(seed), 0) }
 
+// A stream can also be read as signs, 64 to a word. A bit that's set stands for -1.
+internal fn is_negative(key: u64, position: Size) -> Bool {
+  (word(key, position / 64) >> (position % 64)) & 1 == 1
+}
+
 // These are SplitMix64's published outputs for the seed 1234567.
 expect word(1_234_567, 0) == 6_457_827_717_110_365_317
 expect word(1_234_567, 1) == 3_203_168_211_198_807_973

@@ -1,6 +1,6 @@
 // A random matrix of 1s, -1s and 0s, which is worked out from its seed as it's needed.
 
-import ./coordinate { Coordinate }
+import ./coordinate { Coordinate, add_magnitude }
 import ./draw
 import ./problem { Problem }
 import ./signs
@@ -41,4 +41,22 @@ pub fn Mapping.project<T: Coordinate>(self, vector: Vector<T>) -> Sketch<T> fail
   var values = List<T>.filled(@output_size, 0)
   vector.each_nonzero((column, value) => signs.add_column(edit values, key, column, value))
   Sketch { made_by: self, values }
+}
+
+// The sketch of a vector of zeros, from which updates can build any other.
+pub fn Mapping.zero<T: Coordinate>(self) -> Sketch<T> {
+  Sketch { made_by: self, values: List<T>.filled(@output_size, 0) }
+}
+
+// Changes a sketch as if `change` had been added to one coordinate of its vector, which you needn't
+// have kept. If this fails, the sketch is as it was.
+pub fn Mapping.update<T: Coordinate>(self, edit sketch: Sketch<T>, index: Int, change: T)
+    fails Problem {
+  if sketch.made_by != self { fail :different_mappings }
+  if not (0 <= index < @input_size) { fail :index_out_of_range(index, @input_size) }
+  _ = add_magnitude(0, index, change)  // A change has the same limits as a coordinate.
+
+  key = draw.key_of_seed(@seed)
+  if not signs.can_add_column(sketch.values, key, index, change) { fail :too_large }
+  signs.add_column(edit sketch.values, key, index, change)
 }

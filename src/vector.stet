@@ -1,6 +1,6 @@
 // The long vectors that go into a mapping.
 
-import ./coordinate { Coordinate }
+import ./coordinate { Coordinate, add_magnitude }
 import ./euclid
 import ./problem { Problem }
 
@@ -86,13 +86,6 @@ internal inline fn Vector.each_nonzero(self, visit: fn(Int, T)) {
 
 // Walking a list of entries takes several times as long for each as walking plain numbers does.
 fn is_kept_sparse(nonzero_count: Size, size: Size) -> Bool { nonzero_count <= size / 8 }
-
-inline fn add_magnitude<T: Coordinate>(total: T, index: Int, value: T) -> T fails Problem {
-  if not value.is_valid() { fail :not_finite(index) }
-  sum = (if value < 0 { total.minus(value) } else { total.plus(value) }) else fail :too_large
-  if sum > T.max_total { fail :too_large }
-  sum
-}
 
 fn nonzero_entries<T: Coordinate>(values: [T]) -> List<(Int, T)> {
   var entries = List<(Int, T)>()
