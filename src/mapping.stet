@@ -2,12 +2,13 @@
 
 import ./coordinate { Coordinate, add_magnitude }
 import ./draw
+import ./hashing
 import ./problem { Problem }
 import ./signs
 import ./sketch { Sketch }
 import ./vector { Vector }
 
-pub type Method = signs
+pub type Method = signs | hashing
 
 // Two mappings are the same if these four fields are.
 pub type Mapping {
@@ -29,7 +30,12 @@ pub fn Mapping.new(method: Method, seed: Int, input_size: Size, output_size: Int
 
 // The number of entries in each column that aren't zero. On average, the matrix multiplies a
 // squared distance by this.
-internal fn Mapping.column_weight(self) -> Size { @output_size }
+internal fn Mapping.column_weight(self) -> Size {
+  match @method {
+    :signs => @output_size
+    :hashing => hashing.band_count(@output_size)
+  }
+}
 
 // Multiply an unscaled projection by this to get one whose distances match the original ones.
 pub fn Mapping.scale(self) -> F64 { 1.0 / F64(@column_weight()).sqrt() }
@@ -37,9 +43,8 @@ pub fn Mapping.scale(self) -> F64 { 1.0 / F64(@column_weight()).sqrt() }
 pub fn Mapping.project<T: Coordinate>(self, vector: Vector<T>) -> Sketch<T> fails Problem {
   if vector.size != @input_size { fail :wrong_size(@input_size, vector.size) }
 
-  key = draw.key_of_seed(@seed)
   var values = List<T>.filled(@output_size, 0)
-  vector.each_nonzero((column, value) => signs.add_column(edit values, key, column, value))
+  vector.each_nonzero((column, value) => @add_column(edit values, column, value))
   Sketch { made_by: self, values }
 }
 
@@ -56,7 +61,22 @@ pub fn Mapping.update<T: Coordinate>(self, edit sketch: Sketch<T>, index: Int, c
   if not (0 <= index < @input_size) { fail :index_out_of_range(index, @input_size) }
   _ = add_magnitude(0, index, change)  // A change has the same limits as a coordinate.
 
+  if not @can_add_column(sketch.values, index, change) { fail :too_large }
+  @add_column(edit sketch.values, index, change)
+}
+
+fn Mapping.add_column<T: Coordinate>(self, edit out: [T], column: Int, value: T) {
   key = draw.key_of_seed(@seed)
-  if not signs.can_add_column(sketch.values, key, index, change) { fail :too_large }
-  signs.add_column(edit sketch.values, key, index, change)
+  match @method {
+    :signs => signs.add_column(edit out, key, column, value)
+    :hashing => hashing.add_column(edit out, key, column, value)
+  }
+}
+
+fn Mapping.can_add_column<T: Coordinate>(self, out: [T], column: Int, value: T) -> Bool {
+  key = draw.key_of_seed(@seed)
+  match @method {
+    :signs => signs.can_add_column(out, key, column, value)
+    :hashing => hashing.can_add_column(out, key, column, value)
+  }
 }

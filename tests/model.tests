@@ -18,7 +18,23 @@ pub fn column(mapping: Mapping, index: Int) -> List<Int> {
   key = splitmix(u64.wrap(mapping.seed), 0)
   match mapping.method {
     :signs => List.filled_by(mapping.output_size, row => random_sign(splitmix(key, index), row))
+    :hashing => hashed_column(splitmix(key, index), mapping.output_size)
   }
+}
+
+// The rows are dealt out to the bands in turn, to find how many each one gets.
+fn hashed_column(stream: u64, size: Size) -> List<Int> {
+  var band_count = 1
+  while (band_count + 1) * (band_count + 1) <= size { band_count += 1 }
+
+  var bands = List.filled(band_count, List<Int>())
+  for row in 0..size { bands[row % band_count].push(0) }
+  for number, edit band in bands {
+    bits = splitmix(stream, number)
+    band[Int((i128(bits) * band.size) >> 64)] = if bits % 2 == 0 { 1 } else { -1 }
+  }
+
+  bands.flatten()
 }
 
 // The matrix times a vector, which is given as (index, value) pairs.
