@@ -2,13 +2,14 @@
 
 import ./coordinate { Coordinate, add_magnitude }
 import ./draw
+import ./hadamard
 import ./hashing
 import ./problem { Problem }
 import ./signs
 import ./sketch { Sketch }
 import ./vector { Vector }
 
-pub type Method = signs | hashing
+pub type Method = signs | hashing | hadamard
 
 // Two mappings are the same if these four fields are.
 pub type Mapping {
@@ -32,7 +33,7 @@ pub fn Mapping.new(method: Method, seed: Int, input_size: Size, output_size: Int
 // squared distance by this.
 internal fn Mapping.column_weight(self) -> Size {
   match @method {
-    :signs => @output_size
+    :signs | :hadamard => @output_size
     :hashing => hashing.band_count(@output_size)
   }
 }
@@ -44,7 +45,12 @@ pub fn Mapping.project<T: Coordinate>(self, vector: Vector<T>) -> Sketch<T> fail
   if vector.size != @input_size { fail :wrong_size(@input_size, vector.size) }
 
   var values = List<T>.filled(@output_size, 0)
-  vector.each_nonzero((column, value) => @add_column(edit values, column, value))
+  match @method {
+    :signs | :hashing =>
+      vector.each_nonzero((column, value) => @add_column(edit values, column, value))
+    :hadamard => hadamard.add_product(edit values, draw.key_of_seed(@seed), vector)
+  }
+
   Sketch { made_by: self, values }
 }
 
@@ -70,6 +76,7 @@ fn Mapping.add_column<T: Coordinate>(self, edit out: [T], column: Int, value: T)
   match @method {
     :signs => signs.add_column(edit out, key, column, value)
     :hashing => hashing.add_column(edit out, key, column, value)
+    :hadamard => hadamard.add_column(edit out, key, column, value)
   }
 }
 
@@ -78,5 +85,6 @@ fn Mapping.can_add_column<T: Coordinate>(self, out: [T], column: Int, value: T) 
   match @method {
     :signs => signs.can_add_column(out, key, column, value)
     :hashing => hashing.can_add_column(out, key, column, value)
+    :hadamard => hadamard.can_add_column(out, key, column, value)
   }
 }

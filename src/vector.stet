@@ -84,6 +84,28 @@ internal inline fn Vector.each_nonzero(self, visit: fn(Int, T)) {
   }
 }
 
+// Cuts the coordinates into blocks, and calls `visit` in order with each one's first index and a
+// copy of it to work in. The last is padded with zeros, and a block of zeros may be skipped.
+internal inline fn Vector.each_block(self, block_size: Size, visit: fn(Size, edit [T])) {
+  require block_size >= 1
+
+  var block = List<T>.filled(block_size, 0)
+  match @storage {
+    :dense(values) => for start in 0..values.size by block_size {
+      count = min(block_size, values.size - start)
+      block[..count].copy_from(values[start..start + count])
+      block[count..].fill(0)
+      visit(start, edit block)
+    }
+    :sparse(entries) => for run in entries.chunks_by(entry => entry.0 / block_size) {
+      start = run[0].0 / block_size * block_size
+      block.fill(0)
+      for (index, value) in run { block[index - start] = value }
+      visit(start, edit block)
+    }
+  }
+}
+
 // Walking a list of entries takes several times as long for each as walking plain numbers does.
 fn is_kept_sparse(nonzero_count: Size, size: Size) -> Bool { nonzero_count <= size / 8 }
 

@@ -19,7 +19,19 @@ pub fn column(mapping: Mapping, index: Int) -> List<Int> {
   match mapping.method {
     :signs => List.filled_by(mapping.output_size, row => random_sign(splitmix(key, index), row))
     :hashing => hashed_column(splitmix(key, index), mapping.output_size)
+    :hadamard => List.filled_by(
+      mapping.output_size,
+      row => random_sign(splitmix(key, 0), index)
+        * sylvester(splitmix(splitmix(key, 1), row), index),
+    )
   }
+}
+
+// An entry of Sylvester's Hadamard matrix, which doubles in size by replacing each entry h with the
+// two rows (h, h) and (h, -h).
+fn sylvester(row: u64, index: Int) -> Int {
+  if index == 0 { return 1 }
+  sylvester(row / 2, index / 2) * if row % 2 == 1 and index % 2 == 1 { -1 } else { 1 }
 }
 
 // The rows are dealt out to the bands in turn, to find how many each one gets.

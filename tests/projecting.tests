@@ -53,3 +53,12 @@ test "a size that saves nothing is reported" {
   expect Mapping(:signs, 1, 0, 1) fails :saves_nothing(1, 0)
   expect Mapping(:signs, 1, 10, each(0, -1)) fails :empty_output
 }
+
+// Generated sizes are small. These give the Hadamard transform several large blocks, of which the
+// last is full, nearly empty or nearly full.
+test "a long vector is projected as the matrix says" {
+  mapping = Mapping(:hadamard, 8, each(2048, 2049, 3071), 256)
+  values = whole_numbers(mapping.input_size, each(:thin, :full), 8)
+  expect mapping.project(Vector.dense(values)).unscaled()
+    == model.product(mapping, entries_of(values))
+}
