@@ -3,6 +3,7 @@
 pub module
 
 import ./src/coordinate
+import ./src/distortion
 import ./src/mapping
 import ./src/problem
 import ./src/sketch
@@ -14,3 +15,9 @@ pub type Vector<T: Coordinate> = vector.Vector<T>
 pub type Method = mapping.Method
 pub type Mapping = mapping.Mapping
 pub type Sketch<T: Coordinate> = sketch.Sketch<T>
+pub type Distortion = distortion.Distortion
+
+// Measures how a mapping distorts the distance between every two examples, and from each to zero.
+pub fn measure<T: Coordinate>(mapping: Mapping, examples: [Vector<T>]) -> Distortion fails Problem {
+  distortion.measure(mapping, examples)
+}

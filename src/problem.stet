@@ -9,6 +9,7 @@ pub type Problem =
   | empty_output
   | saves_nothing(output_size: Int, input_size: Int)
   | different_mappings
+  | nothing_to_measure
 
 Problem is Shown {
   fn text(self) -> Text {
@@ -22,6 +23,7 @@ Problem is Shown {
       :saves_nothing(output_size, input_size) =>
         "{output_size} outputs would save nothing on vectors of {input_size} coordinates"
       :different_mappings => "outputs of different mappings can't be used together"
+      :nothing_to_measure => "there has to be an example that isn't all zeros"
     }
   }
 }

@@ -49,6 +49,26 @@ fn hashed_column(stream: u64, size: Size) -> List<Int> {
   bands.flatten()
 }
 
+// The ratio of estimated to true distance for each two of these points that differ, in order of
+// size. The matrix is applied to their difference, and scaled so that a column has a length of 1.
+pub fn ratios(mapping: Mapping, points: [List<Int>]) -> List<F64> {
+  weight = squared_length(column(mapping, 0))
+  var found = List<F64>()
+  for at, a in points {
+    for b in points[at + 1..] {
+      if a == b { continue }
+      difference =
+        List.filled_by(a.size, index => (index, a[index] - b[index])).filter(entry => entry.1 != 0)
+      before = squared_length(difference.map(entry => entry.1))
+      found.push((squared_length(product(mapping, difference)) / weight / before).sqrt())
+    }
+  }
+
+  found.sorted()
+}
+
+fn squared_length(values: [Int]) -> F64 { values.sum(value => F64(value) * F64(value)) }
+
 // The matrix times a vector, which is given as (index, value) pairs.
 pub fn product(mapping: Mapping, entries: [(Int, Int)]) -> List<Int> {
   var out = List.filled(mapping.output_size, 0)
