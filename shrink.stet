@@ -5,6 +5,7 @@ pub module
 import ./src/coordinate
 import ./src/distortion
 import ./src/mapping
+import ./src/planning
 import ./src/problem
 import ./src/sketch
 import ./src/vector
@@ -16,6 +17,14 @@ pub type Method = mapping.Method
 pub type Mapping = mapping.Mapping
 pub type Sketch<T: Coordinate> = sketch.Sketch<T>
 pub type Distortion = distortion.Distortion
+
+pub const default_risk = 0.01
+
+// The size at which, with random signs, every distance among `vector_count` vectors is within
+// `tolerance`, for all but the fraction `risk` of seeds. It doesn't depend on how long they are.
+pub fn size_for(tolerance: F64, vector_count: Size, risk: F64 = default_risk) -> Int fails Problem {
+  planning.size_for(tolerance, vector_count, risk)
+}
 
 // Measures how a mapping distorts the distance between every two examples, and from each to zero.
 pub fn measure<T: Coordinate>(mapping: Mapping, examples: [Vector<T>]) -> Distortion fails Problem {

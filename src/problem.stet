@@ -10,6 +10,8 @@ pub type Problem =
   | saves_nothing(output_size: Int, input_size: Int)
   | different_mappings
   | nothing_to_measure
+  | bad_tolerance(F64)
+  | bad_risk(F64)
 
 Problem is Shown {
   fn text(self) -> Text {
@@ -24,6 +26,8 @@ Problem is Shown {
         "{output_size} outputs would save nothing on vectors of {input_size} coordinates"
       :different_mappings => "outputs of different mappings can't be used together"
       :nothing_to_measure => "there has to be an example that isn't all zeros"
+      :bad_tolerance(tolerance) => "the tolerance has to be above 0 and below 1, not {tolerance}"
+      :bad_risk(risk) => "the risk has to be above 0 and below 1, not {risk}"
     }
   }
 }

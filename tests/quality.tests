@@ -1,0 +1,46 @@
+// A matrix could be linear and still useless. These check, over many fixed seeds, that each method
+// keeps distances as a random matrix should.
+
+import shrink { Mapping, Method, Vector }
+
+const size = 1024
+const seed_count = 300
+
+// Flat vectors and short aligned runs are the Hadamard transform's hard cases, and a pair is
+// hashing's.
+type Pattern = pair | run | strided | flat | decaying
+
+fn vector_of(pattern: Pattern) -> Vector<F64> {
+  Vector.dense(List.filled_by(size, index => match pattern {
+    :pair => F64(Int(index == 5 or index == 700))
+    :run => F64(Int(index < 8))
+    :strided => F64(Int(index % 64 == 0))
+    :flat => 1.0
+    :decaying => 1.0 / F64(index + 1)
+  }))
+}
+
+test "squared lengths are right on average, and vary no more than theory says" {
+  set_time_limit(120s)
+  (method, vector) = (each(Method.all), vector_of(each(Pattern.all)))
+  errors = List.filled_by(
+    seed_count,
+    seed => (Mapping(method, seed, size, 50).project(vector).length() / vector.length()).powi(2)
+      - 1.0,
+  )
+
+  // The variance is at most 2 / 50. Both limits allow about four standard errors of 300 samples.
+  expect (errors.sum() / F64(seed_count)).abs() < 0.05
+  expect errors.sum(error => error * error) / F64(seed_count) < 1.5 * 2.0 / 50.0
+}
+
+test "at the planned size, no more seeds miss the tolerance than the risk allows" {
+  set_time_limit(120s)
+  (method, vector) = (each(Method.all), vector_of(each(Pattern.all)))
+  output_size = shrink.size_for(0.2, 1, 0.05)
+  distortions = List.filled_by(
+    seed_count,
+    seed => shrink.measure(Mapping(method, seed, size, output_size), [vector]).worst(),
+  )
+  expect distortions.count(worst => worst > 0.2) <= seed_count / 20
+}
