@@ -4,6 +4,7 @@ pub module
 
 import ./src/coordinate
 import ./src/distortion
+import ./src/fitting
 import ./src/mapping
 import ./src/planning
 import ./src/problem
@@ -17,8 +18,24 @@ pub type Method = mapping.Method
 pub type Mapping = mapping.Mapping
 pub type Sketch<T: Coordinate> = sketch.Sketch<T>
 pub type Distortion = distortion.Distortion
+pub type Fit = fitting.Fit
 
 pub const default_risk = 0.01
+
+// Chooses a mapping that keeps the distances among the examples, and their lengths, within
+// `tolerance`: 0.1 allows 90% to 110%. If the examples are a sample, give `vector_count`, the
+// number of vectors that you'll compare in all. The method follows how sparse they are, unless you
+// give one.
+pub fn fit<T: Coordinate>(
+  examples: [Vector<T>],
+  seed: Int,
+  tolerance: F64,
+  vector_count: Size = 0,
+  risk: F64 = default_risk,
+  method: Method? = none,
+) -> Fit fails Problem {
+  fitting.fit(examples, fitting.Request { seed, tolerance, vector_count, risk, method })
+}
 
 // The size at which, with random signs, every distance among `vector_count` vectors is within
 // `tolerance`, for all but the fraction `risk` of seeds. It doesn't depend on how long they are.

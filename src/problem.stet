@@ -12,6 +12,7 @@ pub type Problem =
   | nothing_to_measure
   | bad_tolerance(F64)
   | bad_risk(F64)
+  | too_distorted(worst: F64)
 
 Problem is Shown {
   fn text(self) -> Text {
@@ -28,6 +29,8 @@ Problem is Shown {
       :nothing_to_measure => "there has to be an example that isn't all zeros"
       :bad_tolerance(tolerance) => "the tolerance has to be above 0 and below 1, not {tolerance}"
       :bad_risk(risk) => "the risk has to be above 0 and below 1, not {risk}"
+      :too_distorted(worst) =>
+        "the examples' distances were still off by {worst} at the largest size that was tried"
     }
   }
 }

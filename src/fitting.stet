@@ -1,0 +1,56 @@
+// Finds a mapping that's within a tolerance on some examples.
+
+import ./coordinate { Coordinate }
+import ./distortion { Distortion, measure }
+import ./mapping { Mapping, Method }
+import ./planning
+import ./problem { Problem }
+import ./vector { Vector }
+
+pub data Fit { mapping: Mapping, distortion: Distortion, mean_nonzeros: F64 }
+
+// Whether a sketch also takes less room than the average example does in sparse form, at two
+// numbers for each nonzero. If it doesn't, the mapping only gives you a short, fixed size.
+pub fn Fit.beats_sparse_form(self) -> Bool { F64(@mapping.output_size) < 2.0 * @mean_nonzeros }
+
+// Bad luck seldom outlasts one larger size. Rounding does, when examples differ only in their last
+// bits, and then growing without end would only fill the memory.
+const attempt_count = 4
+
+pub data Request { seed: Int, tolerance: F64, vector_count: Size, risk: F64, method: Method? }
+
+pub fn fit<T: Coordinate>(examples: [Vector<T>], request: Request) -> Fit fails Problem {
+  size =
+    planning.size_for(request.tolerance, max(request.vector_count, examples.size), request.risk)
+  fit_from(size, examples, request)
+}
+
+// Tries this size, and then larger ones for as long as the examples are distorted too much.
+fn fit_from<T: Coordinate>(first_size: Int, examples: [Vector<T>], request: Request) -> Fit
+    fails Problem {
+  input_size = common_size(examples)
+  mean_nonzeros = examples.sum(example => F64(example.nonzero_count)) / F64(examples.size)
+
+  var size = first_size, worst = 0.0
+  for _ in 0..attempt_count {
+    if size >= input_size { fail :saves_nothing(size, input_size) }
+
+    method = request.method else planning.method_for(mean_nonzeros, input_size, size)
+    mapping = Mapping(method, request.seed, input_size, size)
+    distortion = measure(mapping, examples)
+    worst = distortion.worst()
+    if worst <= request.tolerance { return Fit { mapping, distortion, mean_nonzeros } }
+    size += size.ceil_div(2)
+  }
+
+  fail :too_distorted(worst)
+}
+
+fn common_size<T: Coordinate>(examples: [Vector<T>]) -> Size fails Problem {
+  size = examples.first()?.size else fail :nothing_to_measure
+  if examples.first_where(example => example.size != size) is some(other) {
+    fail :wrong_size(size, other.size)
+  }
+
+  size
+}
