@@ -1,5 +1,7 @@
 // A random matrix of 1s, -1s and 0s, which is worked out from its seed as it's needed.
 
+import bytes { Bytes }
+import json { Json }
 import ./coordinate { Coordinate, add_magnitude }
 import ./draw
 import ./hadamard
@@ -20,6 +22,7 @@ pub type Mapping {
 } where 1 <= output_size < input_size
 
 Mapping is Equal
+pub Mapping is Json, Bytes
 
 // Makes a mapping of a size that you choose, which is checked against no examples.
 pub fn Mapping.new(method: Method, seed: Int, input_size: Size, output_size: Int) -> Mapping

@@ -1,5 +1,7 @@
 // The short vectors that come out of a mapping.
 
+import bytes { Bytes }
+import json { Json }
 import ./coordinate { Coordinate }
 import ./euclid
 import ./mapping { Mapping }
@@ -9,6 +11,24 @@ import ./problem { Problem }
 // packages can't use `==`, which would answer for sketches of different mappings too.
 pub type Sketch<T: Coordinate> { internal made_by: Mapping, internal values: List<T> }
   where values.size == made_by.output_size
+
+// A sketch is saved with its mapping, so that it still refuses other mappings after it's read back.
+pub data SavedSketch<T: Coordinate> { mapping: Mapping, unscaled: List<T> }
+
+pub SavedSketch<T: Coordinate + Json> is Json
+pub SavedSketch<T: Coordinate + Bytes<For>> is Bytes
+
+pub Sketch<T: Coordinate> is StandIn {
+  fn stand_in(self) -> SavedSketch<T> { SavedSketch { mapping: @made_by, unscaled: @values } }
+
+  rejection = "must have one finite number for each of its mapping's outputs"
+
+  fn from_stand_in(take saved: SavedSketch<T>) -> Sketch<T>? {
+    if saved.unscaled.size != saved.mapping.output_size { return none }
+    if not saved.unscaled.all(value => value.is_valid()) { return none }
+    Sketch { made_by: saved.mapping, values: saved.unscaled }
+  }
+}
 
 pub fn Sketch.mapping(self) -> Mapping { @made_by }
 

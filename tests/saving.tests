@@ -1,0 +1,54 @@
+import bytes
+import json
+import shrink { Mapping, Method, Sketch, Vector }
+import ./cases { Density, Shape, floats, whole_numbers }
+
+// Users keep sketches, so these numbers must never change. They were worked out by a separate
+// program.
+test "a seed gives the mapping that it always has" {
+  vector = Vector.sparse(1_000_000, [(0, 1), (77, 10), (999_999, 100)])
+  expect Mapping(:signs, 42, 1_000_000, 7).project(vector).unscaled()
+    == [-109, 89, -91, 91, 91, 111, -111]
+  expect Mapping(:hashing, 42, 1_000_000, 7).project(vector).unscaled()
+    == [-100, 1, 0, -10, 10, -100, 1]
+  expect Mapping(:hadamard, 42, 1_000_000, 7).project(vector).unscaled()
+    == [111, 111, 111, 111, 91, -89, 91]
+}
+
+test "mappings and sketches read back as they were" (shape: Shape, density: Density) {
+  mapping = shape.mapping()
+  expect json.decode<Mapping>(json.encode(mapping)) == mapping
+  expect bytes.try_decode<Mapping>(bytes.encode(mapping)) == mapping
+
+  exact = mapping.project(Vector.dense(whole_numbers(mapping.input_size, density, 1)))
+  expect is_same(json.try_decode<Sketch<Int>>(json.encode(exact)), exact)
+  expect is_same(bytes.try_decode<Sketch<Int>>(bytes.encode(exact)), exact)
+
+  rounded = mapping.project(Vector.dense(floats(mapping.input_size, density, 1)))
+  expect is_same(json.try_decode<Sketch<F64>>(json.encode(rounded)), rounded)
+  expect is_same(bytes.try_decode<Sketch<F64>>(bytes.encode(rounded)), rounded)
+}
+
+fn is_same<T: shrink.Coordinate>(found: Sketch<T>?, sketch: Sketch<T>) -> Bool {
+  found is some(back)
+    and back.mapping() == sketch.mapping()
+    and back.unscaled() == sketch.unscaled()
+}
+
+const saved_mapping = `{"method":"signs","seed":1,"input_size":9,"output_size":2}`
+
+fn saved_sketch(numbers: Str) -> Text {
+  `{"mapping":` + saved_mapping + `,"unscaled":` + numbers + "}"
+}
+
+test "a sketch that's read back still refuses other mappings" {
+  sketch = json.decode<Sketch<Int>>(saved_sketch("[2,0]"))
+  expect sketch.distance(Mapping(:signs, 1, 9, 2).zero<Int>()) == F64(2.0).sqrt()
+  expect sketch.distance(Mapping(:signs, 2, 9, 2).zero<Int>()) fails :different_mappings
+}
+
+test "what no mapping could have written is refused" {
+  expect json.try_decode<Sketch<F64>>(saved_sketch("[1,2]")) is not none
+  expect json.try_decode<Sketch<F64>>(saved_sketch(each("[1]", "[1,2,3]", `[1,"NaN"]`))) is none
+  expect json.try_decode<Mapping>(saved_mapping.replace("2}", each("0}", "9}"))) is none
+}
