@@ -34,6 +34,19 @@ pub fn fit<T: Coordinate>(
   risk: F64 = default_risk,
   method: Method? = none,
 ) -> Fit fails Problem {
+  claim if succeeds {
+    identical(result.distortion, measure(result.mapping, examples))
+  }
+
+  claim if succeeds {
+    1.0 - result.distortion.lowest_ratio <= tolerance
+      and result.distortion.highest_ratio - 1.0 <= tolerance
+  }
+
+  claim if succeeds {
+    every example in examples { result.mapping.output_size < example.size }
+  }
+
   fitting.fit(examples, fitting.Request { seed, tolerance, vector_count, risk, method })
 }
 

@@ -27,6 +27,13 @@ pub Mapping is Json, Bytes
 // Makes a mapping of a size that you choose, which is checked against no examples.
 pub fn Mapping.new(method: Method, seed: Int, input_size: Size, output_size: Int) -> Mapping
     fails Problem {
+  claim succeeds == (1 <= output_size < input_size)
+  claim if output_size >= max(input_size, 1) { fails Problem.saves_nothing(_, _) }
+  claim if succeeds {
+    (result.method, result.seed) == (method, seed)
+      and (result.input_size, result.output_size) == (input_size, output_size)
+  }
+
   if output_size < 1 { fail :empty_output }
   if output_size >= input_size { fail :saves_nothing(output_size, input_size) }
   Mapping { method, seed, input_size, output_size }
@@ -45,6 +52,9 @@ internal fn Mapping.column_weight(self) -> Size {
 pub fn Mapping.scale(self) -> F64 { 1.0 / F64(@column_weight()).sqrt() }
 
 pub fn Mapping.project<T: Coordinate>(self, vector: Vector<T>) -> Sketch<T> fails Problem {
+  claim succeeds == (vector.size == @input_size)
+  claim if succeeds { result.made_by == self }
+
   if vector.size != @input_size { fail :wrong_size(@input_size, vector.size) }
 
   var values = List<T>.filled(@output_size, 0)
@@ -66,6 +76,10 @@ pub fn Mapping.zero<T: Coordinate>(self) -> Sketch<T> {
 // have kept. If this fails, the sketch is as it was.
 pub fn Mapping.update<T: Coordinate>(self, edit sketch: Sketch<T>, index: Int, change: T)
     fails Problem {
+  claim if old sketch.made_by != self { fails Problem.different_mappings }
+  claim if fails { identical(sketch, old sketch) }
+  claim sketch.made_by == old sketch.made_by
+
   if sketch.made_by != self { fail :different_mappings }
   if not (0 <= index < @input_size) { fail :index_out_of_range(index, @input_size) }
   _ = add_magnitude(0, index, change)  // A change has the same limits as a coordinate.

@@ -47,17 +47,25 @@ pub fn Sketch.length(self) -> F64 { euclid.length(@values, @made_by.column_weigh
 
 // Estimates the distance between the two original vectors.
 pub fn Sketch.distance(self, other: Sketch<T>) -> F64 fails Problem {
+  claim if other.made_by == @made_by { succeeds } else { fails Problem.different_mappings }
+
   if other.made_by != @made_by { fail :different_mappings }
   euclid.distance(@values, other.values, @made_by.column_weight())
 }
 
 // The sketch of the sum of the two original vectors.
 pub fn Sketch.plus(self, other: Sketch<T>) -> Sketch<T> fails Problem {
+  claim if other.made_by != @made_by { fails Problem.different_mappings }
+  claim if succeeds { result.made_by == @made_by }
+
   @combined(other, (a, b) => a.plus(b))
 }
 
 // The sketch of the difference of the two original vectors.
 pub fn Sketch.minus(self, other: Sketch<T>) -> Sketch<T> fails Problem {
+  claim if other.made_by != @made_by { fails Problem.different_mappings }
+  claim if succeeds { result.made_by == @made_by }
+
   @combined(other, (a, b) => a.minus(b))
 }
 
