@@ -8,6 +8,10 @@ pub trait Coordinate: Number {
   // overflow.
   const max_total: Self
 
+  // Claims about exact arithmetic are made `if T.is_whole`, about each number's `whole()`.
+  const is_whole: Bool
+  spec whole(self) -> Int
+
   is_valid(self) -> Bool uses nothing
 
   // These return none if the result overflows.
@@ -20,7 +24,9 @@ pub trait Coordinate: Number {
 
 Int is Coordinate {
   max_total = Int.max_value()
+  is_whole = true
 
+  spec fn whole(self) -> Int { self }
   fn is_valid(self) -> Bool { true }
   fn plus(self, other: Int) -> Int? { @checked_add(other) }
   fn minus(self, other: Int) -> Int? { @checked_sub(other) }
@@ -33,7 +39,9 @@ Int is Coordinate {
 F64 is Coordinate {
   // This leaves room for rounding, and for the distance between two such vectors.
   max_total = 1e307
+  is_whole = false
 
+  spec fn whole(self) -> Int { 0 }
   fn is_valid(self) -> Bool { @is_finite() }
   fn plus(self, other: F64) -> F64? { finite(self + other) }
   fn minus(self, other: F64) -> F64? { finite(self - other) }
@@ -64,4 +72,8 @@ internal inline fn has_room<T: Coordinate>(value: T, change: T, is_negative: fn(
   can_add = value.plus(change) is not none
   can_subtract = value.minus(change) is not none
   (can_add and can_subtract) or if is_negative() { can_subtract } else { can_add }
+}
+
+internal spec fn sign(is_negative: Bool) -> Int {
+  if is_negative { -1 } else { 1 }
 }

@@ -7,7 +7,7 @@
 // of the transformed block, and the high bits only decide its sign. A block fits in the cache, and
 // one that's all zeros is skipped.
 
-import ./coordinate { Coordinate, has_room, signed }
+import ./coordinate { Coordinate, has_room, sign, signed }
 import ./draw
 import ./vector { Vector }
 
@@ -20,8 +20,19 @@ inline fn has_odd_overlap(row_word: u64, column: Size) -> Bool {
   (row_word & u64(column)).count_ones() & 1 == 1
 }
 
+internal spec fn entry(key: u64, row: Size, column: Size) -> Int {
+  keys = Keys(key)
+  sign(draw.is_negative(keys.signs, column) != has_odd_overlap(draw.word(keys.rows, row), column))
+}
+
 // Adds `value` times a column to `out`.
 internal simd fn add_column<T: Coordinate>(edit out: [T], key: u64, column: Size, value: T) {
+  claim if T.is_whole {
+    every row in 0..out.size {
+      out[row].whole() == (old out)[row].whole() + entry(key, row, column) * value.whole()
+    }
+  }
+
   keys = Keys(key)
   flipped = signed(value, draw.is_negative(keys.signs, column))
   for row in 0..out.size {

@@ -1,7 +1,7 @@
 // Sparse hashing: the rows are cut into bands, and each column has one 1 or -1 in each band, at a
 // random row. This is the block construction of Kane and Nelson (2014).
 
-import ./coordinate { Coordinate, has_room, signed }
+import ./coordinate { Coordinate, has_room, sign, signed }
 import ./draw
 
 // With this many bands, two columns share about one row, and each shared row moves a squared
@@ -27,11 +27,40 @@ inline fn Bands.entry(self, column_key: u64, band: Size) -> (Int, Bool) {
   (start + Int(bits.mul_high(u64(width))), bits & 1 == 1)
 }
 
+internal spec fn entry(key: u64, output_size: Size, row: Size, column: Size) -> Int {
+  require output_size >= 1
+
+  bands = Bands(output_size)
+  entry_in_first(bands, bands.count, draw.word(key, column), row)
+}
+
+// What the first `count` bands put in a row.
+spec fn entry_in_first(bands: Bands, count: Size, column_key: u64, row: Size) -> Int {
+  if count == 0 { return 0 }
+  (found, is_negative) = bands.entry(column_key, count - 1)
+  entry_in_first(bands, count - 1, column_key, row)
+    + if found == row { sign(is_negative) } else { 0 }
+}
+
 // Adds `value` times a column to `out`.
-internal fn add_column<T: Coordinate>(edit out: [T], key: u64, column: Int, value: T) {
+internal fn add_column<T: Coordinate>(edit out: [T], key: u64, column: Size, value: T) {
+  require out.size >= 1
+  claim if T.is_whole {
+    every row in 0..out.size {
+      out[row].whole() == (old out)[row].whole() + entry(key, out.size, row, column) * value.whole()
+    }
+  }
+
   bands = Bands(out.size)
   column_key = draw.word(key, column)
   for band in 0..bands.count {
+    invariant if T.is_whole {
+      every at in 0..out.size {
+        out[at].whole()
+          == (old out)[at].whole() + entry_in_first(bands, band, column_key, at) * value.whole()
+      }
+    }
+
     (row, is_negative) = bands.entry(column_key, band)
     out[row] += signed(value, is_negative)
   }

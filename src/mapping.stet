@@ -39,6 +39,16 @@ pub fn Mapping.new(method: Method, seed: Int, input_size: Size, output_size: Int
   Mapping { method, seed, input_size, output_size }
 }
 
+// The entry of the matrix that a coordinate is multiplied by, for one output.
+pub spec fn Mapping.entry(self, row: Size, column: Size) -> Int {
+  key = draw.key_of_seed(@seed)
+  match @method {
+    :signs => signs.entry(key, row, column)
+    :hashing => hashing.entry(key, @output_size, row, column)
+    :hadamard => hadamard.entry(key, row, column)
+  }
+}
+
 // The number of entries in each column that aren't zero. On average, the matrix multiplies a
 // squared distance by this.
 internal fn Mapping.column_weight(self) -> Size {
@@ -79,6 +89,11 @@ pub fn Mapping.update<T: Coordinate>(self, edit sketch: Sketch<T>, index: Int, c
   claim if old sketch.made_by != self { fails Problem.different_mappings }
   claim if fails { identical(sketch, old sketch) }
   claim sketch.made_by == old sketch.made_by
+  claim if succeeds and T.is_whole {
+    every row, value in sketch.values {
+      value.whole() == (old sketch.values)[row].whole() + @entry(row, index) * change.whole()
+    }
+  }
 
   if sketch.made_by != self { fail :different_mappings }
   if not (0 <= index < @input_size) { fail :index_out_of_range(index, @input_size) }
@@ -88,7 +103,14 @@ pub fn Mapping.update<T: Coordinate>(self, edit sketch: Sketch<T>, index: Int, c
   @add_column(edit sketch.values, index, change)
 }
 
-fn Mapping.add_column<T: Coordinate>(self, edit out: [T], column: Int, value: T) {
+fn Mapping.add_column<T: Coordinate>(self, edit out: [T], column: Size, value: T) {
+  require out.size == @output_size
+  claim if T.is_whole {
+    every row in 0..out.size {
+      out[row].whole() == (old out)[row].whole() + @entry(row, column) * value.whole()
+    }
+  }
+
   key = draw.key_of_seed(@seed)
   match @method {
     :signs => signs.add_column(edit out, key, column, value)

@@ -1,12 +1,30 @@
 // Random signs: every entry of the matrix is 1 or -1, at random (Achlioptas, 2003).
 
-import ./coordinate { Coordinate, has_room, signed }
+import ./coordinate { Coordinate, has_room, sign, signed }
 import ./draw
 
+internal spec fn entry(key: u64, row: Size, column: Size) -> Int {
+  sign(draw.is_negative(draw.word(key, column), row))
+}
+
 // Adds `value` times a column to `out`. Each word of the column's stream has the signs of 64 rows.
-internal simd fn add_column<T: Coordinate>(edit out: [T], key: u64, column: Int, value: T) {
+internal simd fn add_column<T: Coordinate>(edit out: [T], key: u64, column: Size, value: T) {
+  claim if T.is_whole {
+    every row in 0..out.size {
+      out[row].whole() == (old out)[row].whole() + entry(key, row, column) * value.whole()
+    }
+  }
+
   column_key = draw.word(key, column)
   for group in 0..out.size.ceil_div(64) {
+    invariant if T.is_whole {
+      every row in 0..out.size {
+        out[row].whole()
+          == (old out)[row].whole()
+            + if row < group * 64 { entry(key, row, column) * value.whole() } else { 0 }
+      }
+    }
+
     bits = draw.word(column_key, group)
     edit rows = out[group * 64..min(group * 64 + 64, out.size)]
     for at in 0..rows.size { rows[at] += signed(value, (bits >> at) & 1 == 1) }
