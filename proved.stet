@@ -46,6 +46,18 @@ pub fn subtract_whole(a: Sketch<Int>, b: Sketch<Int>) -> Sketch<Int> {
   a.minus(b)
 }
 
+// The two forms of a vector of whole numbers have the same coordinates.
+pub fn both_forms(values: List<Int>, entries: List<(Int, Int)>) -> (Vector<Int>, Vector<Int>) {
+  (Vector.dense(values), Vector.sparse(values.size, entries))
+}
+
+pub fn both_float_forms(
+  values: List<F64>,
+  entries: List<(Int, F64)>,
+) -> (Vector<F64>, Vector<F64>) {
+  (Vector.dense(values), Vector.sparse(values.size, entries))
+}
+
 pub fn update_whole(mapping: Mapping, edit sketch: Sketch<Int>, index: Int, change: Int) {
   mapping.update(edit sketch, index, change)
 }

@@ -11,14 +11,41 @@ pub type Vector<T: Coordinate> {
   pub readonly nonzero_count: Size,
   internal readonly storage: Storage<T>,
 }
+  claim match @storage {
+    :dense(values) => values.size == @size
+    :sparse(entries) => are_in_order(entries, @size)
+  }
 
 Vector is Equal
 
 // Sparse entries are in order of index, and none is zero.
 internal type Storage<T: Coordinate> = dense(List<T>) | sparse(List<(Int, T)>)
 
+internal spec fn are_in_order<T: Coordinate>(entries: [(Int, T)], size: Int) -> Bool {
+  every at, entry in entries {
+    0 <= entry.0 < size and every before in 0..at { entries[before].0 < entry.0 }
+  }
+}
+
+// A coordinate of a vector of whole numbers. It's 0 beyond the end.
+pub spec fn Vector.at(self, index: Int) -> Int {
+  match @storage {
+    :dense(values) => if 0 <= index < values.size { values[index].whole() } else { 0 }
+    :sparse(entries) => value_at(entries, index)
+  }
+}
+
+pub spec fn value_at<T: Coordinate>(entries: [(Int, T)], index: Int) -> Int {
+  entries.sum(entry => if entry.0 == index { entry.1.whole() } else { 0 })
+}
+
 // Makes a vector from all of its coordinates.
 pub fn Vector.dense(take values: List<T>) -> Vector<T> fails Problem {
+  claim if succeeds { result.size == old values.size }
+  claim if succeeds and T.is_whole {
+    every index, value in old values { result.at(index) == value.whole() }
+  }
+
   var total: T = 0, nonzero_count: Size = 0
   for index, value in values {
     total = add_magnitude(total, index, value)
@@ -35,6 +62,11 @@ pub fn Vector.dense(take values: List<T>) -> Vector<T> fails Problem {
 
 // Makes a vector of `size` coordinates from (index, value) pairs, in any order. The rest are zero.
 pub fn Vector.sparse(size: Size, take entries: List<(Int, T)>) -> Vector<T> fails Problem {
+  claim if succeeds { result.size == size }
+  claim if succeeds and T.is_whole {
+    every index in 0..size { result.at(index) == value_at(old entries, index) }
+  }
+
   var sorted = entries, total: T = 0
   sorted.sort_by_int(entry => entry.0)
   for at, (index, value) in sorted {
@@ -110,8 +142,16 @@ internal inline fn Vector.each_block(self, block_size: Size, visit: fn(Size, edi
 fn is_kept_sparse(nonzero_count: Size, size: Size) -> Bool { nonzero_count <= size / 8 }
 
 fn nonzero_entries<T: Coordinate>(values: [T]) -> List<(Int, T)> {
+  claim are_in_order(result, values.size)
+  claim every index, value in values { value_at(result, index) == value.whole() }
+
   var entries = List<(Int, T)>()
   for index, value in values {
+    invariant are_in_order(entries, index)
+    invariant every at in 0..values.size {
+      value_at(entries, at) == if at < index { values[at].whole() } else { 0 }
+    }
+
     if value != 0 { entries.push((index, value)) }
   }
 
@@ -119,8 +159,21 @@ fn nonzero_entries<T: Coordinate>(values: [T]) -> List<(Int, T)> {
 }
 
 fn spread<T: Coordinate>(size: Size, entries: [(Int, T)]) -> List<T> {
+  claim result.size == size
+  claim if are_in_order(entries, size) {
+    every index, value in result { value.whole() == value_at(entries, index) }
+  }
+
   var values = List<T>.filled(size, 0)
-  for (index, value) in entries { values[index] = value }
+  for done, (index, value) in entries {
+    invariant values.size == size
+    invariant if are_in_order(entries, size) {
+      every at in 0..size { values[at].whole() == value_at(entries[..done], at) }
+    }
+
+    values[index] = value
+  }
+
   values
 }
 
