@@ -7,6 +7,8 @@
 // of the transformed block, and the high bits only decide its sign. A block fits in the cache, and
 // one that's all zeros is skipped.
 
+part proofs/hadamard
+
 import ./coordinate { Coordinate, has_room, sign, signed }
 import ./draw
 import ./vector { Vector }
@@ -53,23 +55,145 @@ internal simd fn can_add_column<T: Coordinate>(out: [T], key: u64, column: Size,
   true
 }
 
+// One output of the matrix times the first `count` coordinates of a vector.
+internal spec fn product<T: Coordinate>(
+  key: u64,
+  vector: Vector<T>,
+  row: Size,
+  count: Size,
+) -> Int {
+  if count == 0 { return 0 }
+  product(key, vector, row, count - 1) + entry(key, row, count - 1) * vector.at(count - 1)
+}
+
 // Adds the matrix times a vector to `out`.
 internal fn add_product<T: Coordinate>(edit out: [T], key: u64, vector: Vector<T>) {
-  keys = Keys(key)
-  row_words = List.filled_by(out.size, row => draw.word(keys.rows, row))
-  vector.each_block(block_size(out.size), (start, edit block) => {
-    flip_signs(edit block, keys.signs, start)
-    transform(edit block)
-    add_rows(edit out, row_words, block, start)
-  })
+  claim if T.is_whole {
+    every row in 0..out.size {
+      out[row].whole() == (old out)[row].whole() + product(key, vector, row, vector.size)
+    }
+  }
+
+  row_words = List.filled_by(out.size, row => draw.word(Keys(key).rows, row))
+  var block = List<T>.filled(block_size(out.size), 0), next = vector.next_nonzero(0)
+  spec var done: Size = 0
+  while next < vector.size {
+    invariant block.size == block_size(out.size) and next <= vector.size
+    invariant done <= next and every index in done..next { vector.at(index) == 0 }
+    invariant done == vector.size or is_aligned(done, block.size)
+    invariant if T.is_whole {
+      every row in 0..out.size {
+        out[row].whole() == (old out)[row].whole() + product(key, vector, row, done)
+      }
+    }
+
+    decreases vector.size - next
+
+    start = next & ~(block.size - 1)
+    prove done <= start and is_aligned(start, block.size)
+    add_block(edit out, key, row_words, vector, start, edit block)
+    spec end = min(start + block.size, vector.size)
+    prove every row in 0..out.size {
+      product(key, vector, row, done) == product(key, vector, row, start)
+    } by {
+      zeros_add_nothing(key, vector, row, done, start)
+    }
+
+    prove every row in 0..out.size {
+      product(key, vector, row, end) == product(key, vector, row, start + block.size)
+    } by {
+      zeros_add_nothing(key, vector, row, end, start + block.size)
+    }
+
+    spec done = end
+    next = vector.next_nonzero(min(start + block.size, vector.size))
+  }
+}
+
+// Adds the share of the block of coordinates that begins at `start`, using `block` as scratch
+// space.
+fn add_block<T: Coordinate>(
+  edit out: [T],
+  key: u64,
+  row_words: [u64],
+  vector: Vector<T>,
+  start: Size,
+  edit block: [T],
+) {
+  proved require block.size >= 64
+    and is_aligned(start, block.size)
+    and start + block.size <= 1 << 56
+  proved require row_words.size == out.size
+    and every row, word in row_words { word == draw.word(Keys(key).rows, row) }
+  claim if T.is_whole {
+    every row in 0..out.size {
+      out[row].whole() - (old out)[row].whole()
+        == product(key, vector, row, start + block.size) - product(key, vector, row, start)
+    }
+  }
+
+  vector.copy_block(start, edit block)
+  flip_signs(edit block, Keys(key).signs, start)
+  spec flipped = block
+  transform(edit block)
+  add_rows(edit out, row_words, block, start)
+
+  prove every row in 0..out.size {
+    if T.is_whole {
+      block[Int(row_words[row] & u64(block.size - 1))].whole()
+        == walsh_sum(flipped, row_words[row], 0, block.size)
+    }
+  } by {
+    only_low_bits_matter(
+      flipped,
+      row_words[row],
+      row_words[row] & u64(block.size - 1),
+      0,
+      block.size,
+      block.size,
+    )
+  }
+
+  prove every row in 0..out.size {
+    if T.is_whole {
+      product(key, vector, row, start + block.size)
+        == product(key, vector, row, start)
+          + sign(has_odd_overlap(row_words[row], start)) * walsh_sum(
+            flipped,
+            row_words[row],
+            0,
+            block.size,
+          )
+    }
+  } by {
+    block_share(key, vector, row, start, flipped, block.size)
+  }
 }
 
 // A power of two that's a multiple of 64. With at least twice as many items as there are outputs,
 // picking the outputs from a block takes less time than transforming it.
-fn block_size(output_size: Size) -> Size { max(64, 2 << output_size.bit_width()) }
+fn block_size(output_size: Size) -> Size {
+  claim result >= 64 and result.is_power_of_two()
+
+  max(64, 2 << output_size.bit_width())
+}
 
 simd fn flip_signs<T: Coordinate>(edit block: [T], key: u64, start: Size) {
+  proved require start % 64 == 0 and block.size % 64 == 0 and start + block.size <= 1 << 56
+  claim if T.is_whole {
+    every at, value in block {
+      value.whole() == sign(draw.is_negative(key, start + at)) * (old block)[at].whole()
+    }
+  }
+
   for group in 0..block.size / 64 {
+    invariant if T.is_whole {
+      every at, value in block {
+        value.whole()
+          == sign(at < group * 64 and draw.is_negative(key, start + at)) * (old block)[at].whole()
+      }
+    }
+
     bits = draw.word(key, start / 64 + group)
     edit items = block[group * 64..group * 64 + 64]
     for at in 0..64 { items[at] = signed(items[at], (bits >> at) & 1 == 1) }
@@ -78,15 +202,37 @@ simd fn flip_signs<T: Coordinate>(edit block: [T], key: u64, start: Size) {
 
 // The fast Walsh-Hadamard transform, in place, of 8 or a higher power of two of items.
 simd fn transform<T: Coordinate>(edit items: [T]) {
+  proved require items.size >= 8 and items.size.is_power_of_two()
+  claim if T.is_whole {
+    every at, item in items { item.whole() == walsh_sum(old items, u64(at), 0, items.size) }
+  }
+
   // The first three rounds pair items that are too close together to fill a vector register.
-  for start in 0..items.size by 8 { transform_eight(edit items[start..start + 8]) }
+  for start in 0..items.size by 8 {
+    invariant if T.is_whole { is_transformed(old items, items, 0, start, 8) }
+    invariant every at in start..items.size { identical(items[at], (old items)[at]) }
+
+    transform_eight(edit items[start..start + 8])
+    prove every at in start..start + 8 {
+      if T.is_whole { items[at].whole() == walsh_sum(old items, u64(at), start, 8) }
+    } by {
+      sum_of_eight(old items, at, start)
+    }
+  }
 
   var half = 8
   while half < items.size {
+    invariant half.is_power_of_two() and 8 <= half <= items.size
+    invariant if T.is_whole { is_transformed(old items, items, 0, items.size, half) }
     decreases items.size - half
 
     for start in 0..items.size by 2 * half {
+      invariant if T.is_whole { is_transformed(old items, items, 0, start, 2 * half) }
+      invariant if T.is_whole { is_transformed(old items, items, start, items.size, half) }
+
+      spec before = items
       butterflies(edit items[start..start + half], edit items[start + half..start + 2 * half])
+      proof if T.is_whole { doubles(old items, before, items, start, half) }
     }
 
     half *= 2
@@ -95,17 +241,26 @@ simd fn transform<T: Coordinate>(edit items: [T]) {
 
 inline fn transform_eight<T: Coordinate>(edit x: [T]) {
   require x.size == 8
+  claim if T.is_whole {
+    every at in 0..8 { x[at].whole() == eight_terms(old x, 0, at) }
+  }
 
   (a, b, c, d) = (x[0] + x[1], x[0] - x[1], x[2] + x[3], x[2] - x[3])
   (e, f, g, h) = (x[4] + x[5], x[4] - x[5], x[6] + x[7], x[6] - x[7])
-  (low, high) = ([a + c, b + d, a - c, b - d], [e + g, f + h, e - g, f - h])
-  for at in 0..4 {
-    (x[at], x[at + 4]) = (low[at] + high[at], low[at] - high[at])
-  }
+  (i, j, k, l) = (a + c, b + d, a - c, b - d)
+  (m, n, o, p) = (e + g, f + h, e - g, f - h)
+  (x[0], x[1], x[2], x[3]) = (i + m, j + n, k + o, l + p)
+  (x[4], x[5], x[6], x[7]) = (i - m, j - n, k - o, l - p)
 }
 
 inline fn butterflies<T: Coordinate>(edit low: [T], edit high: [T]) {
   require low.size == high.size
+  claim if T.is_whole {
+    every at in 0..low.size {
+      low[at].whole() == (old low)[at].whole() + (old high)[at].whole()
+        and high[at].whole() == (old low)[at].whole() - (old high)[at].whole()
+    }
+  }
 
   for at in 0..low.size {
     (low[at], high[at]) = (low[at] + high[at], low[at] - high[at])
@@ -114,6 +269,13 @@ inline fn butterflies<T: Coordinate>(edit low: [T], edit high: [T]) {
 
 simd fn add_rows<T: Coordinate>(edit out: [T], row_words: [u64], block: [T], start: Size) {
   require row_words.size == out.size, block.size.is_power_of_two()
+  claim if T.is_whole {
+    every row, word in row_words {
+      out[row].whole()
+        == (old out)[row].whole()
+          + sign(has_odd_overlap(word, start)) * block[Int(word & u64(block.size - 1))].whole()
+    }
+  }
 
   for row, word in row_words {
     out[row] += signed(block[Int(word & u64(block.size - 1))], has_odd_overlap(word, start))

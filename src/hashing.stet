@@ -11,6 +11,7 @@ internal fn band_count(output_size: Size) -> Size { output_size.isqrt() }
 
 // The first `wide_count` bands have one more row than `width`, so that every row is used.
 type Bands { count: Size, width: Size, wide_count: Size }
+  claim @count * @width + @wide_count <= 1 << 56
 
 fn Bands.new(output_size: Size) -> Bands {
   require output_size >= 1
@@ -21,6 +22,9 @@ fn Bands.new(output_size: Size) -> Bands {
 
 // The row of a column's entry in one band, and whether that entry is -1.
 inline fn Bands.entry(self, column_key: u64, band: Size) -> (Int, Bool) {
+  proved require band < @count
+  claim never panics
+
   bits = draw.word(column_key, band)
   start = band * @width + min(band, @wide_count)
   width = @width + Int(band < @wide_count)
@@ -36,6 +40,8 @@ internal spec fn entry(key: u64, output_size: Size, row: Size, column: Size) -> 
 
 // What the first `count` bands put in a row.
 spec fn entry_in_first(bands: Bands, count: Size, column_key: u64, row: Size) -> Int {
+  require count <= bands.count
+
   if count == 0 { return 0 }
   (found, is_negative) = bands.entry(column_key, count - 1)
   entry_in_first(bands, count - 1, column_key, row)

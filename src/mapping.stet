@@ -1,5 +1,7 @@
 // A random matrix of 1s, -1s and 0s, which is worked out from its seed as it's needed.
 
+part proofs/mapping
+
 import bytes { Bytes }
 import json { Json }
 import ./coordinate { Coordinate, add_magnitude }
@@ -49,6 +51,12 @@ pub spec fn Mapping.entry(self, row: Size, column: Size) -> Int {
   }
 }
 
+// One output of the matrix times a vector of whole numbers, or times its first `count` coordinates.
+pub spec fn Mapping.product<T: Coordinate>(self, vector: Vector<T>, row: Size, count: Size) -> Int {
+  if count == 0 { return 0 }
+  @product(vector, row, count - 1) + @entry(row, count - 1) * vector.at(count - 1)
+}
+
 // The number of entries in each column that aren't zero. On average, the matrix multiplies a
 // squared distance by this.
 internal fn Mapping.column_weight(self) -> Size {
@@ -64,14 +72,25 @@ pub fn Mapping.scale(self) -> F64 { 1.0 / F64(@column_weight()).sqrt() }
 pub fn Mapping.project<T: Coordinate>(self, vector: Vector<T>) -> Sketch<T> fails Problem {
   claim succeeds == (vector.size == @input_size)
   claim if succeeds { result.made_by == self }
+  claim if succeeds and T.is_whole {
+    every row, value in result.values { value.whole() == @product(vector, row, vector.size) }
+  }
 
   if vector.size != @input_size { fail :wrong_size(@input_size, vector.size) }
 
   var values = List<T>.filled(@output_size, 0)
   match @method {
-    :signs | :hashing =>
-      vector.each_nonzero((column, value) => @add_column(edit values, column, value))
+    :signs | :hashing => @add_columns(edit values, vector)
     :hadamard => hadamard.add_product(edit values, draw.key_of_seed(@seed), vector)
+  }
+
+  prove every row in 0..@output_size {
+    if @method is :hadamard {
+      hadamard.product(draw.key_of_seed(@seed), vector, row, vector.size)
+        == @product(vector, row, vector.size)
+    }
+  } by {
+    products_agree(self, vector, row, vector.size)
   }
 
   Sketch { made_by: self, values }
@@ -101,6 +120,35 @@ pub fn Mapping.update<T: Coordinate>(self, edit sketch: Sketch<T>, index: Int, c
 
   if not @can_add_column(sketch.values, index, change) { fail :too_large }
   @add_column(edit sketch.values, index, change)
+}
+
+// Adds the matrix times a vector to `out`, a column at a time.
+fn Mapping.add_columns<T: Coordinate>(self, edit out: [T], vector: Vector<T>) {
+  require out.size == @output_size
+  claim if T.is_whole { @has_added(old out, out, vector, vector.size) }
+
+  match vector.storage {
+    :dense(values) => for column, value in values {
+      invariant if T.is_whole { @has_added(old out, out, vector, column) }
+
+      if value != 0 { @add_column(edit out, column, value) }
+    }
+    :sparse(entries) => {
+      spec var done: Size = 0
+      for at, (column, value) in entries {
+        invariant done == if at == 0 { 0 } else { entries[at - 1].0 + 1 }
+        invariant if T.is_whole { @has_added(old out, out, vector, done) }
+
+        prove every index in done..column { vector.at(index) == 0 }
+        prove vector.at(column) == value.whole()
+        prove if T.is_whole { @has_added(old out, out, vector, column) }
+        @add_column(edit out, column, value)
+        spec done = column + 1
+      }
+
+      prove every index in done..vector.size { vector.at(index) == 0 }
+    }
+  }
 }
 
 fn Mapping.add_column<T: Coordinate>(self, edit out: [T], column: Size, value: T) {

@@ -106,36 +106,47 @@ pub fn Vector.distance(self, other: Vector<T>) -> F64 fails Problem {
   }
 }
 
-// Calls `visit` with the index and the value of each coordinate that isn't zero, in order of index.
-internal inline fn Vector.each_nonzero(self, visit: fn(Int, T)) {
+// The first index from `from` on whose coordinate isn't zero, or the size if there's none.
+internal fn Vector.next_nonzero(self, from: Size) -> Size {
+  require from <= @size
+  claim from <= result <= @size
+  claim every index in from..result { @at(index) == 0 }
+
   match @storage {
-    :dense(values) => for index, value in values {
-      if value != 0 { visit(index, value) }
-    }
-    :sparse(entries) => for (index, value) in entries { visit(index, value) }
+    :dense(values) =>
+      from + (values[from..].find_where(value => value != 0) else values.size - from)
+    :sparse(entries) => entries.get(first_from(entries, from))?.0 else @size
   }
 }
 
-// Cuts the coordinates into blocks, and calls `visit` in order with each one's first index and a
-// copy of it to work in. The last is padded with zeros, and a block of zeros may be skipped.
-internal inline fn Vector.each_block(self, block_size: Size, visit: fn(Size, edit [T])) {
-  require block_size >= 1
+// Fills `block` with the coordinates from `start` on, and with zeros beyond the last.
+internal fn Vector.copy_block(self, start: Size, edit block: [T]) {
+  require start <= @size
+  claim every at, value in block { value.whole() == @at(start + at) }
 
-  var block = List<T>.filled(block_size, 0)
   match @storage {
-    :dense(values) => for start in 0..values.size by block_size {
-      count = min(block_size, values.size - start)
+    :dense(values) => {
+      count = min(block.size, values.size - start)
       block[..count].copy_from(values[start..start + count])
       block[count..].fill(0)
-      visit(start, edit block)
     }
-    :sparse(entries) => for run in entries.chunks_by(entry => entry.0 / block_size) {
-      start = run[0].0 / block_size * block_size
+    :sparse(entries) => {
       block.fill(0)
-      for (index, value) in run { block[index - start] = value }
-      visit(start, edit block)
+      for next in first_from(entries, start)..first_from(entries, start + block.size) {
+        invariant every at, value in block {
+          value.whole() == value_at(entries[..next], start + at)
+        }
+
+        (index, value) = entries[next]
+        block[index - start] = value
+      }
     }
   }
+}
+
+// The position of the first entry whose index is at least `from`.
+fn first_from<T: Coordinate>(entries: [(Int, T)], from: Int) -> Size {
+  entries.partition_point(entry => entry.0 < from)
 }
 
 // Walking a list of entries takes several times as long for each as walking plain numbers does.

@@ -1,0 +1,187 @@
+// Why the fast transform, a block at a time, gives what the matrix does.
+
+part of hadamard
+
+// Whether `size` is a power of two, and `start` is a multiple of it.
+spec fn is_aligned(start: Int, size: Int) -> Bool {
+  0 <= start <= 1 << 56
+    and 1 <= size <= 1 << 56
+    and size.is_power_of_two()
+    and start & (size - 1) == 0
+}
+
+// Row `word` of the Hadamard matrix times the `count` items from `start` on.
+spec fn walsh_sum<T: Coordinate>(items: [T], word: u64, start: Int, count: Size) -> Int {
+  if count == 0 { return 0 }
+  item = items.get(start + count - 1) else return 0
+  walsh_sum(items, word, start, count - 1) + sign(has_odd_overlap(word, count - 1)) * item.whole()
+}
+
+// Whether each run of `size` items in `from..to` has been transformed by itself.
+spec fn is_transformed<T: Coordinate>(
+  original: [T],
+  items: [T],
+  from: Int,
+  to: Int,
+  size: Size,
+) -> Bool {
+  every at, item in items {
+    if from <= at < to {
+      item.whole() == walsh_sum(original, u64(at), at & ~(size - 1), size)
+    }
+  }
+}
+
+proof fn overlaps_add_up(word: u64, start: Size, size: Size, at: Size) {
+  require is_aligned(start, size), at < size, start + at <= 1 << 56
+  claim has_odd_overlap(word, start + at)
+    == (has_odd_overlap(word, start) != has_odd_overlap(word, at))
+
+  prove (word & u64(start)) & (word & u64(at)) == 0 by bits
+  prove word & u64(start + at) == (word & u64(start)) | (word & u64(at)) by bits
+
+  counts_add_up(word & u64(start), word & u64(at))
+}
+
+proof fn counts_add_up(a: u64, b: u64) {
+  require a & b == 0
+  claim (a | b).count_ones() & 1 == (a.count_ones() & 1) ^ (b.count_ones() & 1)
+}
+
+proof fn only_low_bits_matter<T: Coordinate>(
+  items: [T],
+  a: u64,
+  b: u64,
+  start: Int,
+  size: Size,
+  count: Size,
+) {
+  require size.is_power_of_two(), count <= size, a & u64(size - 1) == b & u64(size - 1)
+  claim walsh_sum(items, a, start, count) == walsh_sum(items, b, start, count)
+
+  if count > 0 {
+    only_low_bits_matter(items, a, b, start, size, count - 1)
+    prove a & u64(count - 1) == b & u64(count - 1) by bits
+  }
+}
+
+proof fn second_half<T: Coordinate>(items: [T], word: u64, start: Size, half: Size, count: Size) {
+  require half.is_power_of_two(), count <= half, start + 2 * half <= items.size <= 1 << 56
+  claim walsh_sum(items, word, start, half + count)
+    == walsh_sum(items, word, start, half)
+      + sign(has_odd_overlap(word, half)) * walsh_sum(items, word, start + half, count)
+
+  if count > 0 {
+    second_half(items, word, start, half, count - 1)
+    overlaps_add_up(word, half, half, count - 1)
+  }
+}
+
+// One butterfly gives two items of the transform of twice the size.
+proof fn butterfly<T: Coordinate>(items: [T], start: Size, half: Size, at: Size) {
+  require is_aligned(start, 2 * half),
+    start <= at < start + half,
+    start + 2 * half <= items.size <= 1 << 56
+
+  spec low = walsh_sum(items, u64(at), at & ~(half - 1), half)
+  spec high = walsh_sum(items, u64(at + half), (at + half) & ~(half - 1), half)
+  claim walsh_sum(items, u64(at), at & ~(2 * half - 1), 2 * half) == low + high
+  claim walsh_sum(items, u64(at + half), (at + half) & ~(2 * half - 1), 2 * half) == low - high
+
+  prove half.is_power_of_two() by bits
+  prove at & ~(half - 1) == start and (at + half) & ~(half - 1) == start + half by bits
+  prove at & ~(2 * half - 1) == start and (at + half) & ~(2 * half - 1) == start by bits
+  prove u64(at) & u64(half - 1) == u64(at + half) & u64(half - 1) by bits
+  prove not has_odd_overlap(u64(at), half) and has_odd_overlap(u64(at + half), half) by bits
+  second_half(items, u64(at), start, half, half)
+  second_half(items, u64(at + half), start, half, half)
+  only_low_bits_matter(items, u64(at), u64(at + half), start, half, half)
+  only_low_bits_matter(items, u64(at), u64(at + half), start + half, half, half)
+}
+
+proof fn doubles<T: Coordinate>(original: [T], before: [T], after: [T], start: Size, half: Size) {
+  require is_aligned(start, 2 * half), start + 2 * half <= original.size <= 1 << 56
+  require before.size == original.size, after.size == original.size
+  require is_transformed(original, before, start, start + 2 * half, half)
+  require every at in start..start + half {
+    after[at].whole() == before[at].whole() + before[at + half].whole()
+  }
+
+  require every at in start + half..start + 2 * half {
+    after[at].whole() == before[at - half].whole() - before[at].whole()
+  }
+
+  claim is_transformed(original, after, start, start + 2 * half, 2 * half)
+
+  prove every at in start..start + half {
+    after[at].whole() == walsh_sum(original, u64(at), at & ~(2 * half - 1), 2 * half)
+  } by {
+    butterfly(original, start, half, at)
+  }
+
+  prove every at in start + half..start + 2 * half {
+    after[at].whole() == walsh_sum(original, u64(at), at & ~(2 * half - 1), 2 * half)
+  } by {
+    butterfly(original, start, half, at - half)
+  }
+}
+
+// Row `at` of the Hadamard matrix of size 8, times the items from `start` on.
+spec fn eight_terms<T: Coordinate>(items: [T], start: Int, at: Int) -> Int {
+  require 0 <= start <= items.size - 8
+
+  (one, two, four) = (sign(at % 2 == 1), sign(at / 2 % 2 == 1), sign(at / 4 % 2 == 1))
+  a = items[start].whole() + one * items[start + 1].whole()
+  b = items[start + 2].whole() + one * items[start + 3].whole()
+  c = items[start + 4].whole() + one * items[start + 5].whole()
+  d = items[start + 6].whole() + one * items[start + 7].whole()
+  a + two * b + four * (c + two * d)
+}
+
+proof fn sum_of_eight<T: Coordinate>(items: [T], at: Size, start: Size) {
+  require start % 8 == 0, start <= at < start + 8 <= items.size
+  claim walsh_sum(items, u64(at), start, 8) == eight_terms(items, start, at - start) by {
+    cases at - start
+    unfold walsh_sum(items, u64(at - start), start, 8) 9
+    only_low_bits_matter(items, u64(at), u64(at - start), start, 8, 8)
+  }
+}
+
+// The high bits of a row's word only decide the sign of a block's share.
+proof fn block_share<T: Coordinate>(
+  key: u64,
+  vector: Vector<T>,
+  row: Size,
+  start: Size,
+  flipped: [T],
+  count: Size,
+) {
+  require is_aligned(start, flipped.size), start + flipped.size <= 1 << 56, count <= flipped.size
+  require every at, value in flipped {
+    value.whole() == sign(draw.is_negative(Keys(key).signs, start + at)) * vector.at(start + at)
+  }
+
+  spec word = draw.word(Keys(key).rows, row)
+  claim product(key, vector, row, start + count)
+    == product(key, vector, row, start)
+      + sign(has_odd_overlap(word, start)) * walsh_sum(flipped, word, 0, count)
+
+  if count > 0 {
+    block_share(key, vector, row, start, flipped, count - 1)
+    overlaps_add_up(word, start, flipped.size, count - 1)
+  }
+}
+
+proof fn zeros_add_nothing<T: Coordinate>(
+  key: u64,
+  vector: Vector<T>,
+  row: Size,
+  from: Size,
+  to: Size,
+) {
+  about product(key, vector, row, from), product(key, vector, row, to)
+
+  require from <= to, every column in from..to { vector.at(column) == 0 }
+
+  claim product(key, vector, row, from) == product(key, vector, row, to)
+}
