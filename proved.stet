@@ -22,6 +22,99 @@ pub fn use_floats(
   a.plus(b).distance(a.minus(b))
 }
 
+// For whole numbers, the unscaled projection of a sum is the sum of the projections.
+pub fn project_sum(mapping: Mapping, a: Vector<Int>, b: Vector<Int>, sum: Vector<Int>) -> Bool {
+  proved require a.size == b.size == sum.size == mapping.input_size
+  proved require every index in 0..sum.size { sum.at(index) == a.at(index) + b.at(index) }
+  claim succeeds and result
+
+  prove every row in 0..mapping.output_size {
+    mapping.product(sum, row, sum.size)
+      == mapping.product(a, row, a.size) + mapping.product(b, row, b.size)
+  } by {
+    products_add_up(mapping, a, b, sum, row, sum.size)
+  }
+
+  projected = mapping.project(sum)
+  add_whole(mapping.project(a), mapping.project(b)).unscaled() == projected.unscaled()
+}
+
+proof fn products_add_up(
+  mapping: Mapping,
+  a: Vector<Int>,
+  b: Vector<Int>,
+  sum: Vector<Int>,
+  row: Size,
+  count: Size,
+) {
+  require every index in 0..count { sum.at(index) == a.at(index) + b.at(index) }
+  claim mapping.product(sum, row, count)
+    == mapping.product(a, row, count) + mapping.product(b, row, count)
+}
+
+// The sparse and dense forms of a vector of whole numbers have the same projection.
+pub fn project_both_forms(mapping: Mapping, values: List<Int>, entries: List<(Int, Int)>) -> Bool {
+  proved require every index, value in values {
+    value == entries.sum(entry => if entry.0 == index { entry.1 } else { 0 })
+  }
+
+  claim if succeeds { result }
+
+  (dense, sparse) = (Vector.dense(values), Vector.sparse(values.size, entries))
+  prove every row in 0..mapping.output_size {
+    mapping.product(dense, row, values.size) == mapping.product(sparse, row, values.size)
+  } by {
+    products_differ(mapping, dense, sparse, 0, 0, row, values.size)
+  }
+
+  mapping.project(dense).unscaled() == mapping.project(sparse).unscaled()
+}
+
+// Updating a sketch of whole numbers gives the projection of the changed vector.
+pub fn update_or_project(
+  mapping: Mapping,
+  before: Vector<Int>,
+  after: Vector<Int>,
+  index: Size,
+  change: Int,
+) -> Bool {
+  proved require every at in 0..after.size {
+    after.at(at) == before.at(at) + if at == index { change } else { 0 }
+  }
+
+  claim if succeeds { result }
+
+  var sketch = mapping.project(before)
+  mapping.update(edit sketch, index, change)
+  projected = mapping.project(after)
+  prove every row in 0..mapping.output_size {
+    mapping.product(after, row, after.size)
+      == mapping.product(before, row, after.size) + mapping.entry(row, index) * change
+  } by {
+    products_differ(mapping, before, after, index, change, row, after.size)
+  }
+
+  sketch.unscaled() == projected.unscaled()
+}
+
+proof fn products_differ(
+  mapping: Mapping,
+  before: Vector<Int>,
+  after: Vector<Int>,
+  index: Size,
+  change: Int,
+  row: Size,
+  count: Size,
+) {
+  require every at in 0..count {
+    after.at(at) == before.at(at) + if at == index { change } else { 0 }
+  }
+
+  claim mapping.product(after, row, count)
+    == mapping.product(before, row, count)
+      + if index < count { mapping.entry(row, index) * change } else { 0 }
+}
+
 // Adding sketches of whole numbers is exact, and is refused only if a sum doesn't fit.
 pub fn add_whole(a: Sketch<Int>, b: Sketch<Int>) -> Sketch<Int> {
   claim succeeds
@@ -46,20 +139,11 @@ pub fn subtract_whole(a: Sketch<Int>, b: Sketch<Int>) -> Sketch<Int> {
   a.minus(b)
 }
 
-// The two forms of a vector of whole numbers have the same coordinates.
-pub fn both_forms(values: List<Int>, entries: List<(Int, Int)>) -> (Vector<Int>, Vector<Int>) {
-  (Vector.dense(values), Vector.sparse(values.size, entries))
-}
-
 pub fn both_float_forms(
   values: List<F64>,
   entries: List<(Int, F64)>,
 ) -> (Vector<F64>, Vector<F64>) {
   (Vector.dense(values), Vector.sparse(values.size, entries))
-}
-
-pub fn update_whole(mapping: Mapping, edit sketch: Sketch<Int>, index: Int, change: Int) {
-  mapping.update(edit sketch, index, change)
 }
 
 spec fn fits(number: Int) -> Bool { Int.min_value() <= number <= Int.max_value() }
