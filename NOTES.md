@@ -10,5 +10,17 @@
 3. Outputs of different mappings are never compared, added or updated together.
 4. I'm never given a mapping that saves nothing. I'm told instead.
 5. A mapping that's chosen for me keeps my examples' distances within my tolerance, and the distortion that I'm shown is the one that it really has.
-6. Updating a coordinate gives what projecting the changed vector would, and a refused update changes nothing.
+6. Updating a coordinate gives what projecting the changed vector would (up to rounding, for floats), and a refused update changes nothing.
 7. The same seed, sizes and method give the same mapping on every run, so what I stored stays comparable.
+
+## Other rules that a user would notice
+- The magnitudes of a vector's coordinates may add up to at most 2^63 - 1 for Ints, or 1e307 for floats. Beyond that it's refused as `:too_large`, even if its projection would happen to fit. One update's change has the same limit.
+- NaN and the infinities are refused, in vectors, updates and saved sketches.
+- A sparse vector may list zeros, but may not list an index twice.
+- A tolerance and a risk are above 0 and below 1.
+- A fit needs an example that isn't all zeros. Two equal examples aren't measured against each other.
+- A `vector_count` below the number of examples counts as that number.
+- A fit always uses the seed that it's given. When it tries a larger size, it chooses the method again, unless one was given.
+- Float examples that differ by less than a projection's rounding make a fit fail, as `:too_distorted`, or as `:saves_nothing` if the size grows that far first.
+- Float sketches that were added or updated until they're near the largest float can have an infinite distance.
+- Sketches have no `==` outside the package. Compare their `unscaled()` numbers, or use `distance`.
