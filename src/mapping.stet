@@ -26,6 +26,12 @@ pub type Mapping {
 Mapping is Equal
 pub Mapping is Json, Bytes
 
+Mapping is Shown {
+  fn text(self) -> Text {
+    "{@method} from {@input_size} to {@output_size}, with seed {@seed}"
+  }
+}
+
 // Makes a mapping of a size that you choose, which is checked against no examples.
 pub fn Mapping.new(method: Method, seed: Int, input_size: Size, output_size: Int) -> Mapping
     fails Problem {
@@ -69,6 +75,7 @@ internal fn Mapping.column_weight(self) -> Size {
 // Multiply an unscaled projection by this to get one whose distances match the original ones.
 pub fn Mapping.scale(self) -> F64 { 1.0 / F64(@column_weight()).sqrt() }
 
+// Shrinks a vector, which has to have `input_size` coordinates.
 pub fn Mapping.project<T: Coordinate>(self, vector: Vector<T>) -> Sketch<T> fails Problem {
   claim succeeds == (vector.size == @input_size)
   claim if succeeds { result.made_by == self }

@@ -62,3 +62,5 @@ test "a long vector is projected as the matrix says" {
   expect mapping.project(Vector.dense(values)).unscaled()
     == model.product(mapping, entries_of(values))
 }
+
+expect "{Mapping(:hashing, 7, 100, 9)}" == "hashing from 100 to 9, with seed 7"
