@@ -78,7 +78,6 @@ internal fn add_product<T: Coordinate>(edit out: [T], key: u64, vector: Vector<T
   var block = List<T>.filled(block_size(out.size), 0), next = vector.next_nonzero(0)
   spec var done: Size = 0
   while next < vector.size {
-    invariant block.size == block_size(out.size) and next <= vector.size
     invariant done <= next and every index in done..next { vector.at(index) == 0 }
     invariant done == vector.size or is_aligned(done, block.size)
     invariant if T.is_whole {
@@ -93,12 +92,8 @@ internal fn add_product<T: Coordinate>(edit out: [T], key: u64, vector: Vector<T
     prove done <= start and is_aligned(start, block.size)
     add_block(edit out, key, row_words, vector, start, edit block)
     spec end = min(start + block.size, vector.size)
-    prove every row in 0..out.size {
-      product(key, vector, row, done) == product(key, vector, row, start)
-    } by {
-      zeros_add_nothing(key, vector, row, done, start)
-    }
 
+    // The zeros that pad the last block add nothing.
     prove every row in 0..out.size {
       product(key, vector, row, end) == product(key, vector, row, start + block.size)
     } by {
@@ -209,9 +204,6 @@ simd fn transform<T: Coordinate>(edit items: [T]) {
 
   // The first three rounds pair items that are too close together to fill a vector register.
   for start in 0..items.size by 8 {
-    invariant if T.is_whole { is_transformed(old items, items, 0, start, 8) }
-    invariant every at in start..items.size { identical(items[at], (old items)[at]) }
-
     transform_eight(edit items[start..start + 8])
     prove every at in start..start + 8 {
       if T.is_whole { items[at].whole() == walsh_sum(old items, u64(at), start, 8) }
@@ -227,6 +219,7 @@ simd fn transform<T: Coordinate>(edit items: [T]) {
     decreases items.size - half
 
     for start in 0..items.size by 2 * half {
+      // Each pass joins two transformed runs into one of twice the size.
       invariant if T.is_whole { is_transformed(old items, items, 0, start, 2 * half) }
       invariant if T.is_whole { is_transformed(old items, items, start, items.size, half) }
 

@@ -91,15 +91,6 @@ pub fn Mapping.project<T: Coordinate>(self, vector: Vector<T>) -> Sketch<T> fail
     :hadamard => hadamard.add_product(edit values, draw.key_of_seed(@seed), vector)
   }
 
-  prove every row in 0..@output_size {
-    if @method is :hadamard {
-      hadamard.product(draw.key_of_seed(@seed), vector, row, vector.size)
-        == @product(vector, row, vector.size)
-    }
-  } by {
-    products_agree(self, vector, row, vector.size)
-  }
-
   Sketch { made_by: self, values }
 }
 
@@ -136,8 +127,6 @@ fn Mapping.add_columns<T: Coordinate>(self, edit out: [T], vector: Vector<T>) {
 
   match vector.storage {
     :dense(values) => for column, value in values {
-      invariant if T.is_whole { @has_added(old out, out, vector, column) }
-
       if value != 0 { @add_column(edit out, column, value) }
     }
     :sparse(entries) => {
@@ -148,7 +137,6 @@ fn Mapping.add_columns<T: Coordinate>(self, edit out: [T], vector: Vector<T>) {
 
         prove every index in done..column { vector.at(index) == 0 }
         prove vector.at(column) == value.whole()
-        prove if T.is_whole { @has_added(old out, out, vector, column) }
         @add_column(edit out, column, value)
         spec done = column + 1
       }

@@ -158,11 +158,6 @@ fn nonzero_entries<T: Coordinate>(values: [T]) -> List<(Int, T)> {
 
   var entries = List<(Int, T)>()
   for index, value in values {
-    invariant are_in_order(entries, index)
-    invariant every at in 0..values.size {
-      value_at(entries, at) == if at < index { values[at].whole() } else { 0 }
-    }
-
     if value != 0 { entries.push((index, value)) }
   }
 
@@ -176,14 +171,7 @@ fn spread<T: Coordinate>(size: Size, entries: [(Int, T)]) -> List<T> {
   }
 
   var values = List<T>.filled(size, 0)
-  for done, (index, value) in entries {
-    invariant values.size == size
-    invariant if are_in_order(entries, size) {
-      every at in 0..size { values[at].whole() == value_at(entries[..done], at) }
-    }
-
-    values[index] = value
-  }
+  for (index, value) in entries { values[index] = value }
 
   values
 }

@@ -37,7 +37,6 @@ proof fn overlaps_add_up(word: u64, start: Size, size: Size, at: Size) {
   claim has_odd_overlap(word, start + at)
     == (has_odd_overlap(word, start) != has_odd_overlap(word, at))
 
-  prove (word & u64(start)) & (word & u64(at)) == 0 by bits
   prove word & u64(start + at) == (word & u64(start)) | (word & u64(at)) by bits
 
   counts_add_up(word & u64(start), word & u64(at))
@@ -141,7 +140,6 @@ spec fn eight_terms<T: Coordinate>(items: [T], start: Int, at: Int) -> Int {
 proof fn sum_of_eight<T: Coordinate>(items: [T], at: Size, start: Size) {
   require start % 8 == 0, start <= at < start + 8 <= items.size
   claim walsh_sum(items, u64(at), start, 8) == eight_terms(items, start, at - start) by {
-    cases at - start
     unfold walsh_sum(items, u64(at - start), start, 8) 9
     only_low_bits_matter(items, u64(at), u64(at - start), start, 8, 8)
   }

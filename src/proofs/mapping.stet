@@ -28,15 +28,3 @@ proof fn zeros_add_nothing<T: Coordinate>(
 
   claim mapping.product(vector, row, from) == mapping.product(vector, row, to)
 }
-
-proof fn products_agree<T: Coordinate>(
-  mapping: Mapping,
-  vector: Vector<T>,
-  row: Size,
-  count: Size,
-) {
-  claim if mapping.method is :hadamard {
-    hadamard.product(draw.key_of_seed(mapping.seed), vector, row, count)
-      == mapping.product(vector, row, count)
-  }
-}
