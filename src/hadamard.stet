@@ -204,6 +204,10 @@ simd fn transform<T: Coordinate>(edit items: [T]) {
 
   // The first three rounds pair items that are too close together to fill a vector register.
   for start in 0..items.size by 8 {
+    // The runs before `start` are transformed, and the rest are untouched.
+    invariant if T.is_whole { is_transformed(old items, items, 0, start, 8) }
+    invariant every at in start..items.size { identical(items[at], (old items)[at]) }
+
     transform_eight(edit items[start..start + 8])
     prove every at in start..start + 8 {
       if T.is_whole { items[at].whole() == walsh_sum(old items, u64(at), start, 8) }
