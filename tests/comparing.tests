@@ -1,6 +1,7 @@
 import math
 import shrink { Mapping, Method, Vector }
-import ./cases { Density, Shape, whole_numbers }
+import ./cases { Density, Shape, entries_of, whole_numbers }
+import ./model
 
 test "the projection of a sum is the sum of the projections" (
   shape: Shape,
@@ -52,4 +53,53 @@ test "a vector with one coordinate keeps its length exactly" (shape: Shape, inde
   opposite = mapping.project(Vector.sparse(size, [(Int(index) % size, 3)]))
   expect sketch.length() == 7.0 and sketch.distance(opposite) == 10.0
   expect math.dot(sketch.scaled(), sketch.scaled()).is_near(49.0, 1e-9)
+}
+
+// The numbers are small, so floats hold them and their sums exactly.
+test "sketches of floats add and subtract as their vectors do" (
+  shape: Shape,
+  first: (Density, Int),
+  second: (Density, Int),
+) {
+  mapping = shape.mapping()
+  size = mapping.input_size
+  a = whole_numbers(size, first.0, first.1).map(value => F64(value % 1000) / 4.0)
+  b = whole_numbers(size, second.0, second.1).map(value => F64(value % 1000) / 4.0)
+  sum = mapping.project(Vector.dense(List.filled_by(size, index => a[index] + b[index])))
+  difference = mapping.project(Vector.dense(List.filled_by(size, index => a[index] - b[index])))
+  (sketch_a, sketch_b) = (mapping.project(Vector.dense(a)), mapping.project(Vector.dense(b)))
+  expect sketch_a.plus(sketch_b).unscaled() == sum.unscaled()
+  expect sketch_a.minus(sketch_b).unscaled() == difference.unscaled()
+}
+
+test "a sum or a difference of floats that would be infinite is refused" {
+  mapping = Mapping(each(Method.all), 1, 9, 4)
+  change = each(1e307, -1e307)
+  var large = mapping.zero<F64>(), opposite = mapping.zero<F64>()
+  for _ in 0..9 {
+    mapping.update(edit large, 2, change)
+    mapping.update(edit opposite, 2, -change)
+  }
+
+  expect large.plus(large) fails :too_large
+  expect large.minus(opposite) fails :too_large
+  expect large.plus(opposite).length() == 0.0 and large.minus(large).length() == 0.0
+}
+
+test "scaled numbers keep their signs, and the distances that the sketches give" (
+  shape: Shape,
+  density: Density,
+  seed: Int,
+) {
+  mapping = shape.mapping()
+  values = whole_numbers(mapping.input_size, :half, seed)
+  a = mapping.project(Vector.dense(values))
+  b = mapping.project(Vector.dense(whole_numbers(mapping.input_size, density, ~seed)))
+  column_length = F64(model.column(mapping, 0).count(entry => entry != 0)).sqrt()
+  for row, exact in model.product(mapping, entries_of(values)) {
+    expect (a.scaled()[row] * column_length).is_near(F64(exact), 1e-12 * F64(exact).abs())
+  }
+
+  distance = math.sum_of_pairs(a.scaled(), b.scaled(), (x, y) => (x - y) * (x - y)).sqrt()
+  expect distance.is_near(a.distance(b), 1e-12 * (a.length() + b.length()))
 }
