@@ -1,4 +1,4 @@
-import shrink { Method, Vector }
+import shrink { Mapping, Method, Vector }
 import ./cases { Density, whole_numbers }
 import ./model
 
@@ -18,6 +18,47 @@ test "the method follows how sparse the examples are" {
   expect fit.mapping.method == method and fit.mean_nonzeros == F64(nonzeros)
   expect fit.mapping.output_size == shrink.size_for(0.2, 4) and fit.mapping.seed == 1
   expect fit.beats_sparse_form() == (nonzeros == 5000)
+}
+
+// Going by the least, the largest, the middle, the first or the last count gets some of these
+// wrong.
+test "the method follows the mean number of nonzeros, in any order" {
+  (counts, mean, method) = each(
+    ([2, 90, 4], 32.0, Method.signs),
+    ([2, 3000, 1], 1001.0, Method.hadamard),
+    ([0, 1200, 0], 400.0, Method.hashing),
+    ([40, 1, 40], 27.0, Method.signs),
+  )
+  examples = counts.map(count => examples_with(10_000, count)[0])
+  fit = shrink.fit(examples, seed: 1, tolerance: 0.2)
+  expect fit.mapping.method == method and fit.mean_nonzeros == mean
+}
+
+// At this risk the planned size often misses. A hundred nonzeros in 1,000 coordinates are hashed at
+// that size, and are too many to hash at the larger ones.
+test "a fit gives the first size that's within the tolerance, with its method and the same seed" {
+  set_time_limit(120s)
+  given = each(none, some(Method.signs), some(Method.hashing))
+  plans: List<(Int, Method)> = [
+    (89, :hashing),
+    (134, :hadamard),
+    (201, :hadamard),
+    (302, :hadamard),
+  ]
+  points = [List.filled_by(1000, index => if index % 10 == 0 { 1 + index % 7 } else { 0 })]
+  var grown_count = 0
+  for seed in 0..30 {
+    candidates = plans.map(((size, method)) => Mapping(given else method, seed, 1000, size))
+    expected = candidates.first_where(
+      mapping => model.ratios(mapping, points + [List.filled(1000, 0)])
+        .all(ratio => 0.9 <= ratio <= 1.1)
+    ) else panic("one of four sizes is enough for these seeds")
+    fit = shrink.fit([Vector.dense(points[0])], seed, 0.1, risk: 0.999, method: given)
+    expect fit.mapping == expected
+    grown_count += Int(fit.mapping.output_size > 89)
+  }
+
+  expect grown_count > 0
 }
 
 test "the examples' distances are within the tolerance, by the model" (
