@@ -52,6 +52,43 @@ fn finite(number: F64) -> F64? {
   if number.is_finite() { number } else { none }
 }
 
+// The magnitude of a whole number. It's 0 for a float, as `whole()` is.
+pub spec fn magnitude<T: Coordinate>(value: T) -> Int { value.whole().abs() }
+
+// Whether the magnitudes of these numbers add up to no more than the limit. A NaN or an infinity
+// among them makes this false.
+pub spec fn are_within_limit<T: Coordinate>(values: [T]) -> Bool {
+  if T.is_whole {
+    values.sum(value => magnitude(value)) <= Int.max_value()
+  } else {
+    rounded_total(values) <= 1e307
+  }
+}
+
+// The magnitudes, added up from first to last in floats.
+pub spec fn rounded_total<T: Coordinate>(values: [T]) -> F64 {
+  last = values.last() else return 0.0
+  before = rounded_total(values[..values.size - 1])
+  if F64(last) < 0.0 { before - F64(last) } else { before + F64(last) }
+}
+
+// No later number brings a total back under the limit.
+internal proof fn stays_over_limit<T: Coordinate>(values: [T], count: Size) {
+  require count <= values.size
+  claim if are_within_limit(values) { are_within_limit(values[..count]) }
+
+  if count < values.size {
+    before = values[..values.size - 1]
+    stays_over_limit(before, count)
+    sum_stays_over_limit(rounded_total(before), F64(values[values.size - 1]))
+  }
+}
+
+proof fn sum_stays_over_limit(total: F64, value: F64) {
+  claim if value < 0.0 and total - value <= 1e307 { total <= 1e307 }
+  claim if not (value < 0.0) and total + value <= 1e307 { total <= 1e307 }
+}
+
 // Checks the coordinate at `index`, and adds its magnitude to the total of those before it.
 internal inline fn add_magnitude<T: Coordinate>(total: T, index: Int, value: T) -> T fails Problem {
   if not value.is_valid() { fail :not_finite(index) }

@@ -1,6 +1,8 @@
 // The long vectors that go into a mapping.
 
-import ./coordinate { Coordinate, add_magnitude }
+import ./coordinate {
+  Coordinate, add_magnitude, are_within_limit, magnitude, rounded_total, stays_over_limit,
+}
 import ./euclid
 import ./problem { Problem }
 
@@ -21,9 +23,16 @@ Vector is Equal
 // Sparse entries are in order of index, and none is zero.
 internal type Storage<T: Coordinate> = dense(List<T>) | sparse(List<(Int, T)>)
 
-internal spec fn are_in_order<T: Coordinate>(entries: [(Int, T)], size: Int) -> Bool {
+pub spec fn are_in_order<T: Coordinate>(entries: [(Int, T)], size: Int) -> Bool {
   every at, entry in entries {
     0 <= entry.0 < size and every before in 0..at { entries[before].0 < entry.0 }
+  }
+}
+
+// Whether each entry's index is in range, and no other entry has it.
+pub spec fn has_distinct_indexes<T: Coordinate>(entries: [(Int, T)], size: Int) -> Bool {
+  every at, entry in entries {
+    0 <= entry.0 < size and every before in 0..at { entries[before].0 != entry.0 }
   }
 }
 
@@ -41,6 +50,11 @@ pub spec fn value_at<T: Coordinate>(entries: [(Int, T)], index: Int) -> Int {
 
 // Makes a vector from all of its coordinates.
 pub fn Vector.dense(take values: List<T>) -> Vector<T> fails Problem {
+  claim succeeds == are_within_limit(old values)
+  claim if succeeds {
+    result.nonzero_count == (old values).count(value => value != 0)
+  }
+
   claim if succeeds { result.size == old values.size }
   claim if succeeds and T.is_whole {
     every index, value in old values { result.at(index) == value.whole() }
@@ -48,6 +62,15 @@ pub fn Vector.dense(take values: List<T>) -> Vector<T> fails Problem {
 
   var total: T = 0, nonzero_count: Size = 0
   for index, value in values {
+    invariant if T.is_whole {
+      total.whole() == values[..index].sum(each => magnitude(each))
+    }
+
+    invariant if not T.is_whole {
+      F64(total) == rounded_total(values[..index]) and 0.0 <= F64(total) <= 1e307
+    }
+
+    proof stays_over_limit(values, index + 1)
     total = add_magnitude(total, index, value)
     nonzero_count += Int(value != 0)
   }
@@ -62,6 +85,23 @@ pub fn Vector.dense(take values: List<T>) -> Vector<T> fails Problem {
 
 // Makes a vector of `size` coordinates from (index, value) pairs, in any order. The rest are zero.
 pub fn Vector.sparse(size: Size, take entries: List<(Int, T)>) -> Vector<T> fails Problem {
+  claim if succeeds {
+    has_distinct_indexes(old entries, size) and every entry in old entries { entry.1.is_valid() }
+  }
+
+  claim if T.is_whole and has_distinct_indexes(old entries, size) {
+    succeeds == ((old entries).sum(entry => magnitude(entry.1)) <= Int.max_value())
+  }
+
+  // How a total of floats rounds depends on its order, which is that of the indexes.
+  claim if not T.is_whole and are_in_order(old entries, size) {
+    succeeds == are_within_limit((old entries).map(entry => entry.1))
+  }
+
+  claim if succeeds {
+    result.nonzero_count == (old entries).count(entry => entry.1 != 0)
+  }
+
   claim if succeeds { result.size == size }
   claim if succeeds and T.is_whole {
     every index in 0..size { result.at(index) == value_at(old entries, index) }
@@ -70,6 +110,16 @@ pub fn Vector.sparse(size: Size, take entries: List<(Int, T)>) -> Vector<T> fail
   var sorted = entries, total: T = 0
   sorted.sort_by_int(entry => entry.0)
   for at, (index, value) in sorted {
+    invariant are_in_order(sorted[..at], size)
+    invariant if T.is_whole {
+      total.whole() == sorted[..at].sum(entry => magnitude(entry.1))
+    }
+
+    invariant if not T.is_whole {
+      F64(total) == rounded_total(sorted.map(entry => entry.1)[..at]) and 0.0 <= F64(total) <= 1e307
+    }
+
+    proof stays_over_limit(sorted.map(entry => entry.1), at + 1)
     if not (0 <= index < size) { fail :index_out_of_range(index, size) }
 
     // Some formats add up such entries and others keep the last, so either guess could be wrong.
