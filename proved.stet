@@ -2,6 +2,7 @@
 // it's used with, so these functions use each one with both kinds of number.
 
 import ./shrink { Fit, Mapping, Sketch, Vector }
+import ./src/coordinate { fits }
 
 pub fn fit_whole(examples: [Vector<Int>], seed: Int, tolerance: F64) -> Fit {
   shrink.fit(examples, seed, tolerance)
@@ -82,18 +83,23 @@ pub fn update_or_project(
     after.at(at) == before.at(at) + if at == index { change } else { 0 }
   }
 
+  claim succeeds
+    == (before.size == after.size == mapping.input_size
+      and index < after.size
+      and change != Int.min_value())
   claim if succeeds { result }
 
   var sketch = mapping.project(before)
-  mapping.update(edit sketch, index, change)
   projected = mapping.project(after)
   prove every row in 0..mapping.output_size {
     mapping.product(after, row, after.size)
-      == mapping.product(before, row, after.size) + mapping.entry(row, index) * change
+      == mapping.product(before, row, after.size)
+        + if index < after.size { mapping.entry(row, index) * change } else { 0 }
   } by {
     products_differ(mapping, before, after, index, change, row, after.size)
   }
 
+  mapping.update(edit sketch, index, change)
   sketch.unscaled() == projected.unscaled()
 }
 
@@ -145,5 +151,3 @@ pub fn both_float_forms(
 ) -> (Vector<F64>, Vector<F64>) {
   (Vector.dense(values), Vector.sparse(values.size, entries))
 }
-
-spec fn fits(number: Int) -> Bool { Int.min_value() <= number <= Int.max_value() }

@@ -52,6 +52,16 @@ fn finite(number: F64) -> F64? {
   if number.is_finite() { number } else { none }
 }
 
+pub spec fn fits(number: Int) -> Bool { Int.min_value() <= number <= Int.max_value() }
+
+// Whether these are floats that `change` can plainly be added to. The prover doesn't follow sums
+// that are much larger, so those are left to tests.
+pub spec fn are_far_from_overflow<T: Coordinate>(totals: [T], change: T) -> Bool {
+  not T.is_whole
+    and F64(change).abs() <= 1e50
+    and every total in totals { F64(total).abs() <= 1e50 }
+}
+
 // The magnitude of a whole number. It's 0 for a float, as `whole()` is.
 pub spec fn magnitude<T: Coordinate>(value: T) -> Int { value.whole().abs() }
 

@@ -9,7 +9,7 @@
 
 part proofs/hadamard
 
-import ./coordinate { Coordinate, has_room, sign, signed }
+import ./coordinate { Coordinate, are_far_from_overflow, fits, has_room, sign, signed }
 import ./draw
 import ./vector { Vector }
 
@@ -44,6 +44,14 @@ internal simd fn add_column<T: Coordinate>(edit out: [T], key: u64, column: Size
 
 // Whether `add_column` can run without an overflow.
 internal simd fn can_add_column<T: Coordinate>(out: [T], key: u64, column: Size, value: T) -> Bool {
+  claim if T.is_whole {
+    result == every row, total in out {
+      fits(total.whole() + entry(key, row, column) * value.whole())
+    }
+  } else if are_far_from_overflow(out, value) {
+    result
+  }
+
   keys = Keys(key)
   flipped = signed(value, draw.is_negative(keys.signs, column))
   for row, total in out {

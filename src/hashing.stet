@@ -1,7 +1,7 @@
 // Sparse hashing: the rows are cut into bands, and each column has one 1 or -1 in each band, at a
 // random row. This is the block construction of Kane and Nelson (2014).
 
-import ./coordinate { Coordinate, has_room, sign, signed }
+import ./coordinate { Coordinate, are_far_from_overflow, fits, has_room, sign, signed }
 import ./draw
 
 // With this many bands, two columns share about one row, and each shared row moves a squared
@@ -12,9 +12,14 @@ internal fn band_count(output_size: Size) -> Size { output_size.isqrt() }
 // The first `wide_count` bands have one more row than `width`, so that every row is used.
 type Bands { count: Size, width: Size, wide_count: Size }
   claim @count * @width + @wide_count <= 1 << 56
+  claim @width >= 1 and @wide_count < @count
+
+// The first row of a band, or the number of rows for the band after the last.
+spec fn Bands.first_row(self, band: Int) -> Int { band * @width + min(band, @wide_count) }
 
 fn Bands.new(output_size: Size) -> Bands {
   require output_size >= 1
+  claim result.first_row(result.count) == output_size
 
   count = band_count(output_size)
   Bands { count, width: output_size / count, wide_count: output_size % count }
@@ -24,6 +29,7 @@ fn Bands.new(output_size: Size) -> Bands {
 inline fn Bands.entry(self, column_key: u64, band: Size) -> (Int, Bool) {
   proved require band < @count
   claim never panics
+  claim @first_row(band) <= result.0 < @first_row(band + 1) <= @first_row(@count)
 
   bits = draw.word(column_key, band)
   start = band * @width + min(band, @wide_count)
@@ -41,11 +47,24 @@ internal spec fn entry(key: u64, output_size: Size, row: Size, column: Size) -> 
 // What the first `count` bands put in a row.
 spec fn entry_in_first(bands: Bands, count: Size, column_key: u64, row: Size) -> Int {
   require count <= bands.count
+  claim -1 <= result <= 1
+  claim if row >= bands.first_row(count) { result == 0 }
 
   if count == 0 { return 0 }
   (found, is_negative) = bands.entry(column_key, count - 1)
   entry_in_first(bands, count - 1, column_key, row)
     + if found == row { sign(is_negative) } else { 0 }
+}
+
+proof fn no_other_band_has_its_row(bands: Bands, band: Size, count: Size, column_key: u64) {
+  require band < count <= bands.count
+
+  spec found = bands.entry(column_key, band)
+  claim entry_in_first(bands, count, column_key, found.0) == sign(found.1)
+
+  if count > band + 1 {
+    no_other_band_has_its_row(bands, band, count - 1, column_key)
+  }
 }
 
 // Adds `value` times a column to `out`.
@@ -73,10 +92,26 @@ internal fn add_column<T: Coordinate>(edit out: [T], key: u64, column: Size, val
 }
 
 // Whether `add_column` can run without an overflow.
-internal fn can_add_column<T: Coordinate>(out: [T], key: u64, column: Int, value: T) -> Bool {
+internal fn can_add_column<T: Coordinate>(out: [T], key: u64, column: Size, value: T) -> Bool {
+  require out.size >= 1
+  claim if T.is_whole {
+    result == every row, total in out {
+      fits(total.whole() + entry(key, out.size, row, column) * value.whole())
+    }
+  } else if are_far_from_overflow(out, value) {
+    result
+  }
+
   bands = Bands(out.size)
   column_key = draw.word(key, column)
   for band in 0..bands.count {
+    invariant if T.is_whole {
+      every at, total in out {
+        fits(total.whole() + entry_in_first(bands, band, column_key, at) * value.whole())
+      }
+    }
+
+    proof no_other_band_has_its_row(bands, band, bands.count, column_key)
     (row, is_negative) = bands.entry(column_key, band)
     if not has_room(out[row], value, () => is_negative) { return false }
   }

@@ -4,7 +4,7 @@ part proofs/mapping
 
 import bytes { Bytes }
 import json { Json }
-import ./coordinate { Coordinate, add_magnitude }
+import ./coordinate { Coordinate, add_magnitude, are_far_from_overflow, are_within_limit, fits }
 import ./draw
 import ./hadamard
 import ./hashing
@@ -104,6 +104,19 @@ pub fn Mapping.zero<T: Coordinate>(self) -> Sketch<T> {
 pub fn Mapping.update<T: Coordinate>(self, edit sketch: Sketch<T>, index: Int, change: T)
     fails Problem {
   claim if old sketch.made_by != self { fails Problem.different_mappings }
+  claim if succeeds { 0 <= index < @input_size and are_within_limit([change]) }
+
+  // Nothing else is refused, unless an output would overflow.
+  claim if old sketch.made_by == self and 0 <= index < @input_size and are_within_limit([change]) {
+    if T.is_whole {
+      succeeds == every row, value in old sketch.values {
+        fits(value.whole() + @entry(row, index) * change.whole())
+      }
+    } else if are_far_from_overflow(old sketch.values, change) {
+      succeeds
+    }
+  }
+
   claim if fails { identical(sketch, old sketch) }
   claim sketch.made_by == old sketch.made_by
   claim if succeeds and T.is_whole {
@@ -162,7 +175,14 @@ fn Mapping.add_column<T: Coordinate>(self, edit out: [T], column: Size, value: T
   }
 }
 
-fn Mapping.can_add_column<T: Coordinate>(self, out: [T], column: Int, value: T) -> Bool {
+fn Mapping.can_add_column<T: Coordinate>(self, out: [T], column: Size, value: T) -> Bool {
+  require out.size == @output_size
+  claim if T.is_whole {
+    result == every row, total in out { fits(total.whole() + @entry(row, column) * value.whole()) }
+  } else if are_far_from_overflow(out, value) {
+    result
+  }
+
   key = draw.key_of_seed(@seed)
   match @method {
     :signs => signs.can_add_column(out, key, column, value)

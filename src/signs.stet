@@ -1,6 +1,6 @@
 // Random signs: every entry of the matrix is 1 or -1, at random (Achlioptas, 2003).
 
-import ./coordinate { Coordinate, has_room, sign, signed }
+import ./coordinate { Coordinate, are_far_from_overflow, fits, has_room, sign, signed }
 import ./draw
 
 internal spec fn entry(key: u64, row: Size, column: Size) -> Int {
@@ -32,7 +32,15 @@ internal simd fn add_column<T: Coordinate>(edit out: [T], key: u64, column: Size
 }
 
 // Whether `add_column` can run without an overflow.
-internal simd fn can_add_column<T: Coordinate>(out: [T], key: u64, column: Int, value: T) -> Bool {
+internal simd fn can_add_column<T: Coordinate>(out: [T], key: u64, column: Size, value: T) -> Bool {
+  claim if T.is_whole {
+    result == every row, total in out {
+      fits(total.whole() + entry(key, row, column) * value.whole())
+    }
+  } else if are_far_from_overflow(out, value) {
+    result
+  }
+
   column_key = draw.word(key, column)
   for row, total in out {
     if not has_room(total, value, () => draw.is_negative(column_key, row)) { return false }

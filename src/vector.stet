@@ -89,12 +89,10 @@ pub fn Vector.sparse(size: Size, take entries: List<(Int, T)>) -> Vector<T> fail
     has_distinct_indexes(old entries, size) and every entry in old entries { entry.1.is_valid() }
   }
 
+  // How a total of floats rounds depends on its order, which is that of the indexes.
   claim if T.is_whole and has_distinct_indexes(old entries, size) {
     succeeds == ((old entries).sum(entry => magnitude(entry.1)) <= Int.max_value())
-  }
-
-  // How a total of floats rounds depends on its order, which is that of the indexes.
-  claim if not T.is_whole and are_in_order(old entries, size) {
+  } else if are_in_order(old entries, size) {
     succeeds == are_within_limit((old entries).map(entry => entry.1))
   }
 
