@@ -2,7 +2,8 @@
 // it's used with, so these functions use each one with both kinds of number.
 
 import ./shrink { Fit, Mapping, Sketch, Vector }
-import ./src/coordinate { fits }
+import ./src/coordinate { are_within_limit, fits }
+import ./src/vector { has_distinct_indexes, same_total }
 
 pub fn fit_whole(examples: [Vector<Int>], seed: Int, tolerance: F64) -> Fit {
   shrink.fit(examples, seed, tolerance)
@@ -59,8 +60,13 @@ pub fn project_both_forms(mapping: Mapping, values: List<Int>, entries: List<(In
     value == entries.sum(entry => if entry.0 == index { entry.1 } else { 0 })
   }
 
+  claim succeeds
+    == (values.size == mapping.input_size
+      and are_within_limit(values)
+      and has_distinct_indexes(entries, values.size))
   claim if succeeds { result }
 
+  proof if has_distinct_indexes(entries, values.size) { same_total(values, entries) }
   (dense, sparse) = (Vector.dense(values), Vector.sparse(values.size, entries))
   prove every row in 0..mapping.output_size {
     mapping.product(dense, row, values.size) == mapping.product(sparse, row, values.size)

@@ -1,5 +1,7 @@
 // The long vectors that go into a mapping.
 
+part proofs/vector
+
 import ./coordinate {
   Coordinate, add_magnitude, are_within_limit, magnitude, rounded_total, stays_over_limit,
 }
@@ -16,6 +18,11 @@ pub type Vector<T: Coordinate> {
   claim match @storage {
     :dense(values) => values.size == @size
     :sparse(entries) => are_in_order(entries, @size)
+  }
+  // This is why a projection of whole numbers can't overflow.
+  claim match @storage {
+    :dense(values) => values.sum(value => magnitude(value)) <= Int.max_value()
+    :sparse(entries) => entries.sum(entry => magnitude(entry.1)) <= Int.max_value()
   }
 
 Vector is Equal
@@ -42,6 +49,12 @@ pub spec fn Vector.at(self, index: Int) -> Int {
     :dense(values) => if 0 <= index < values.size { values[index].whole() } else { 0 }
     :sparse(entries) => value_at(entries, index)
   }
+}
+
+// The magnitudes of the first `count` coordinates of a vector of whole numbers, added up.
+pub spec fn Vector.total(self, count: Size) -> Int {
+  if count == 0 { return 0 }
+  @total(count - 1) + @at(count - 1).abs()
 }
 
 pub spec fn value_at<T: Coordinate>(entries: [(Int, T)], index: Int) -> Int {
@@ -131,7 +144,9 @@ pub fn Vector.sparse(size: Size, take entries: List<(Int, T)>) -> Vector<T> fail
     return Vector { size, nonzero_count, storage: :sparse(sorted) }
   }
 
-  Vector { size, nonzero_count, storage: :dense(spread(size, sorted)) }
+  values = spread(size, sorted)
+  proof same_total(values, sorted)
+  Vector { size, nonzero_count, storage: :dense(values) }
 }
 
 // The Euclidean distance from zero.
@@ -202,6 +217,7 @@ fn is_kept_sparse(nonzero_count: Size, size: Size) -> Bool { nonzero_count <= si
 
 fn nonzero_entries<T: Coordinate>(values: [T]) -> List<(Int, T)> {
   claim are_in_order(result, values.size)
+  claim result.sum(entry => magnitude(entry.1)) == values.sum(value => magnitude(value))
   claim every index, value in values { value_at(result, index) == value.whole() }
 
   var entries = List<(Int, T)>()
