@@ -54,6 +54,9 @@ fn finite(number: F64) -> F64? {
 
 pub spec fn fits(number: Int) -> Bool { Int.min_value() <= number <= Int.max_value() }
 
+// Whether a number can be negated, as any but the least Int can.
+pub spec fn has_negation<T: Coordinate>(value: T) -> Bool { value.whole() != Int.min_value() }
+
 // Whether these are floats that `change` can plainly be added to. The prover doesn't follow sums
 // that are much larger, so those are left to tests.
 pub spec fn are_far_from_overflow<T: Coordinate>(totals: [T], change: T) -> Bool {

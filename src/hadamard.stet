@@ -9,7 +9,9 @@
 
 part proofs/hadamard
 
-import ./coordinate { Coordinate, are_far_from_overflow, fits, has_room, sign, signed }
+import ./coordinate {
+  Coordinate, are_far_from_overflow, fits, has_negation, has_room, sign, signed,
+}
 import ./draw
 import ./vector { Vector }
 
@@ -29,6 +31,14 @@ internal spec fn entry(key: u64, row: Size, column: Size) -> Int {
 
 // Adds `value` times a column to `out`.
 internal simd fn add_column<T: Coordinate>(edit out: [T], key: u64, column: Size, value: T) {
+  proved require has_negation(value)
+    and if T.is_whole {
+      every row, total in out {
+        fits(total.whole() + entry(key, row, column) * value.whole())
+      }
+    }
+
+  claim never panics
   claim if T.is_whole {
     every row in 0..out.size {
       out[row].whole() == (old out)[row].whole() + entry(key, row, column) * value.whole()
@@ -44,6 +54,8 @@ internal simd fn add_column<T: Coordinate>(edit out: [T], key: u64, column: Size
 
 // Whether `add_column` can run without an overflow.
 internal simd fn can_add_column<T: Coordinate>(out: [T], key: u64, column: Size, value: T) -> Bool {
+  proved require has_negation(value)
+  claim never panics
   claim if T.is_whole {
     result == every row, total in out {
       fits(total.whole() + entry(key, row, column) * value.whole())

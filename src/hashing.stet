@@ -1,7 +1,9 @@
 // Sparse hashing: the rows are cut into bands, and each column has one 1 or -1 in each band, at a
 // random row. This is the block construction of Kane and Nelson (2014).
 
-import ./coordinate { Coordinate, are_far_from_overflow, fits, has_room, sign, signed }
+import ./coordinate {
+  Coordinate, are_far_from_overflow, fits, has_negation, has_room, sign, signed,
+}
 import ./draw
 
 // With this many bands, two columns share about one row, and each shared row moves a squared
@@ -70,6 +72,14 @@ proof fn no_other_band_has_its_row(bands: Bands, band: Size, count: Size, column
 // Adds `value` times a column to `out`.
 internal fn add_column<T: Coordinate>(edit out: [T], key: u64, column: Size, value: T) {
   require out.size >= 1
+  proved require has_negation(value)
+    and if T.is_whole {
+      every row, total in out {
+        fits(total.whole() + entry(key, out.size, row, column) * value.whole())
+      }
+    }
+
+  claim never panics
   claim if T.is_whole {
     every row in 0..out.size {
       out[row].whole() == (old out)[row].whole() + entry(key, out.size, row, column) * value.whole()
@@ -86,6 +96,7 @@ internal fn add_column<T: Coordinate>(edit out: [T], key: u64, column: Size, val
       }
     }
 
+    proof no_other_band_has_its_row(bands, band, bands.count, column_key)
     (row, is_negative) = bands.entry(column_key, band)
     out[row] += signed(value, is_negative)
   }

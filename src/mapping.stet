@@ -4,14 +4,16 @@ part proofs/mapping
 
 import bytes { Bytes }
 import json { Json }
-import ./coordinate { Coordinate, add_magnitude, are_far_from_overflow, are_within_limit, fits }
+import ./coordinate {
+  Coordinate, add_magnitude, are_far_from_overflow, are_within_limit, fits, has_negation,
+}
 import ./draw
 import ./hadamard
 import ./hashing
 import ./problem { Problem }
 import ./signs
 import ./sketch { Sketch }
-import ./vector { Vector }
+import ./vector { Vector, total_fits }
 
 pub type Method = signs | hashing | hadamard
 
@@ -49,6 +51,8 @@ pub fn Mapping.new(method: Method, seed: Int, input_size: Size, output_size: Int
 
 // The entry of the matrix that a coordinate is multiplied by, for one output.
 pub spec fn Mapping.entry(self, row: Size, column: Size) -> Int {
+  claim -1 <= result <= 1
+
   key = draw.key_of_seed(@seed)
   match @method {
     :signs => signs.entry(key, row, column)
@@ -59,6 +63,8 @@ pub spec fn Mapping.entry(self, row: Size, column: Size) -> Int {
 
 // One output of the matrix times a vector of whole numbers, or times its first `count` coordinates.
 pub spec fn Mapping.product<T: Coordinate>(self, vector: Vector<T>, row: Size, count: Size) -> Int {
+  claim result.abs() <= vector.total(count)
+
   if count == 0 { return 0 }
   @product(vector, row, count - 1) + @entry(row, count - 1) * vector.at(count - 1)
 }
@@ -103,6 +109,7 @@ pub fn Mapping.zero<T: Coordinate>(self) -> Sketch<T> {
 // have kept. If this fails, the sketch is as it was.
 pub fn Mapping.update<T: Coordinate>(self, edit sketch: Sketch<T>, index: Int, change: T)
     fails Problem {
+  claim never panics
   claim if old sketch.made_by != self { fails Problem.different_mappings }
   claim if succeeds { 0 <= index < @input_size and are_within_limit([change]) }
 
@@ -136,10 +143,15 @@ pub fn Mapping.update<T: Coordinate>(self, edit sketch: Sketch<T>, index: Int, c
 // Adds the matrix times a vector to `out`, a column at a time.
 fn Mapping.add_columns<T: Coordinate>(self, edit out: [T], vector: Vector<T>) {
   require out.size == @output_size
+  proved require vector.size == @input_size and every total in out { total.whole() == 0 }
+  claim never panics
   claim if T.is_whole { @has_added(old out, out, vector, vector.size) }
 
   match vector.storage {
     :dense(values) => for column, value in values {
+      invariant if T.is_whole { @has_added(old out, out, vector, column) }
+
+      proof column_fits(self, vector, column)
       if value != 0 { @add_column(edit out, column, value) }
     }
     :sparse(entries) => {
@@ -150,6 +162,7 @@ fn Mapping.add_columns<T: Coordinate>(self, edit out: [T], vector: Vector<T>) {
 
         prove every index in done..column { vector.at(index) == 0 }
         prove vector.at(column) == value.whole()
+        proof column_fits(self, vector, column)
         @add_column(edit out, column, value)
         spec done = column + 1
       }
@@ -161,6 +174,12 @@ fn Mapping.add_columns<T: Coordinate>(self, edit out: [T], vector: Vector<T>) {
 
 fn Mapping.add_column<T: Coordinate>(self, edit out: [T], column: Size, value: T) {
   require out.size == @output_size
+  proved require has_negation(value)
+    and if T.is_whole {
+      every row, total in out { fits(total.whole() + @entry(row, column) * value.whole()) }
+    }
+
+  claim never panics
   claim if T.is_whole {
     every row in 0..out.size {
       out[row].whole() == (old out)[row].whole() + @entry(row, column) * value.whole()
@@ -177,6 +196,7 @@ fn Mapping.add_column<T: Coordinate>(self, edit out: [T], column: Size, value: T
 
 fn Mapping.can_add_column<T: Coordinate>(self, out: [T], column: Size, value: T) -> Bool {
   require out.size == @output_size
+  proved require has_negation(value)
   claim if T.is_whole {
     result == every row, total in out { fits(total.whole() + @entry(row, column) * value.whole()) }
   } else if are_far_from_overflow(out, value) {

@@ -1,6 +1,8 @@
 // Random signs: every entry of the matrix is 1 or -1, at random (Achlioptas, 2003).
 
-import ./coordinate { Coordinate, are_far_from_overflow, fits, has_room, sign, signed }
+import ./coordinate {
+  Coordinate, are_far_from_overflow, fits, has_negation, has_room, sign, signed,
+}
 import ./draw
 
 internal spec fn entry(key: u64, row: Size, column: Size) -> Int {
@@ -9,6 +11,14 @@ internal spec fn entry(key: u64, row: Size, column: Size) -> Int {
 
 // Adds `value` times a column to `out`. Each word of the column's stream has the signs of 64 rows.
 internal simd fn add_column<T: Coordinate>(edit out: [T], key: u64, column: Size, value: T) {
+  proved require has_negation(value)
+    and if T.is_whole {
+      every row, total in out {
+        fits(total.whole() + entry(key, row, column) * value.whole())
+      }
+    }
+
+  claim never panics
   claim if T.is_whole {
     every row in 0..out.size {
       out[row].whole() == (old out)[row].whole() + entry(key, row, column) * value.whole()

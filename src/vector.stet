@@ -53,6 +53,8 @@ pub spec fn Vector.at(self, index: Int) -> Int {
 
 // The magnitudes of the first `count` coordinates of a vector of whole numbers, added up.
 pub spec fn Vector.total(self, count: Size) -> Int {
+  claim result >= 0
+
   if count == 0 { return 0 }
   @total(count - 1) + @at(count - 1).abs()
 }

@@ -28,3 +28,15 @@ proof fn zeros_add_nothing<T: Coordinate>(
 
   claim mapping.product(vector, row, from) == mapping.product(vector, row, to)
 }
+
+// An output takes each coordinate at most once, so it's never more than the vector's total.
+proof fn column_fits<T: Coordinate>(mapping: Mapping, vector: Vector<T>, column: Size) {
+  require column < vector.size
+  claim vector.at(column) != Int.min_value()
+  claim every row in 0..mapping.output_size {
+    fits(mapping.product(vector, row, column) + mapping.entry(row, column) * vector.at(column))
+  }
+
+  total_fits(vector, column + 1)
+  prove every row in 0..mapping.output_size { fits(mapping.product(vector, row, column + 1)) }
+}
