@@ -10,10 +10,10 @@
 part proofs/hadamard
 
 import ./coordinate {
-  Coordinate, are_far_from_overflow, fits, has_negation, has_room, sign, signed,
+  Coordinate, are_far_from_overflow, fits, has_negation, has_room, magnitude, sign, signed,
 }
 import ./draw
-import ./vector { Vector }
+import ./vector { Vector, total_fits }
 
 // The two streams that the matrix is made from.
 type Keys { signs: u64, rows: u64 }
@@ -82,12 +82,17 @@ internal spec fn product<T: Coordinate>(
   row: Size,
   count: Size,
 ) -> Int {
+  claim result.abs() <= vector.total(count)
+
   if count == 0 { return 0 }
   product(key, vector, row, count - 1) + entry(key, row, count - 1) * vector.at(count - 1)
 }
 
 // Adds the matrix times a vector to `out`.
 internal fn add_product<T: Coordinate>(edit out: [T], key: u64, vector: Vector<T>) {
+  proved require every total in out { total.whole() == 0 }
+  claim never panics
+  claim terminates
   claim if T.is_whole {
     every row in 0..out.size {
       out[row].whole() == (old out)[row].whole() + product(key, vector, row, vector.size)
@@ -138,8 +143,14 @@ fn add_block<T: Coordinate>(
   proved require block.size >= 64
     and is_aligned(start, block.size)
     and start + block.size <= 1 << 56
+    and start <= vector.size
+  proved require if T.is_whole {
+    every row, total in out { total.whole() == product(key, vector, row, start) }
+  }
+
   proved require row_words.size == out.size
     and every row, word in row_words { word == draw.word(Keys(key).rows, row) }
+  claim never panics
   claim if T.is_whole {
     every row in 0..out.size {
       out[row].whole() - (old out)[row].whole()
@@ -148,10 +159,11 @@ fn add_block<T: Coordinate>(
   }
 
   vector.copy_block(start, edit block)
+  proof block_fits(vector, start, block)
   flip_signs(edit block, Keys(key).signs, start)
   spec flipped = block
+  proof block_fits(vector, start, flipped)
   transform(edit block)
-  add_rows(edit out, row_words, block, start)
 
   prove every row in 0..out.size {
     if T.is_whole {
@@ -183,11 +195,16 @@ fn add_block<T: Coordinate>(
   } by {
     block_share(key, vector, row, start, flipped, block.size)
   }
+
+  proof total_fits(vector, start + block.size)
+  add_rows(edit out, row_words, block, start)
 }
 
 // A power of two that's a multiple of 64. With at least twice as many items as there are outputs,
 // picking the outputs from a block takes less time than transforming it.
 fn block_size(output_size: Size) -> Size {
+  proved require output_size <= 1 << 48
+  claim never panics
   claim result >= 64 and result.is_power_of_two()
 
   max(64, 2 << output_size.bit_width())
@@ -195,6 +212,8 @@ fn block_size(output_size: Size) -> Size {
 
 simd fn flip_signs<T: Coordinate>(edit block: [T], key: u64, start: Size) {
   proved require start % 64 == 0 and block.size % 64 == 0 and start + block.size <= 1 << 56
+  proved require every value in block { has_negation(value) }
+  claim never panics
   claim if T.is_whole {
     every at, value in block {
       value.whole() == sign(draw.is_negative(key, start + at)) * (old block)[at].whole()
@@ -218,6 +237,9 @@ simd fn flip_signs<T: Coordinate>(edit block: [T], key: u64, start: Size) {
 // The fast Walsh-Hadamard transform, in place, of 8 or a higher power of two of items.
 simd fn transform<T: Coordinate>(edit items: [T]) {
   proved require items.size >= 8 and items.size.is_power_of_two()
+  proved require total_of(items) <= Int.max_value()
+  claim never panics
+  claim every item in items { has_negation(item) }
   claim if T.is_whole {
     every at, item in items { item.whole() == walsh_sum(old items, u64(at), 0, items.size) }
   }
@@ -228,6 +250,7 @@ simd fn transform<T: Coordinate>(edit items: [T]) {
     invariant if T.is_whole { is_transformed(old items, items, 0, start, 8) }
     invariant every at in start..items.size { identical(items[at], (old items)[at]) }
 
+    proof eight_fit(old items, start)
     transform_eight(edit items[start..start + 8])
     prove every at in start..start + 8 {
       if T.is_whole { items[at].whole() == walsh_sum(old items, u64(at), start, 8) }
@@ -247,7 +270,17 @@ simd fn transform<T: Coordinate>(edit items: [T]) {
       invariant if T.is_whole { is_transformed(old items, items, 0, start, 2 * half) }
       invariant if T.is_whole { is_transformed(old items, items, start, items.size, half) }
 
+      prove is_aligned(start, 2 * half) and start + 2 * half <= items.size
       spec before = items
+      prove every at in start..start + half {
+        if T.is_whole {
+          fits(items[at].whole() + items[at + half].whole())
+            and fits(items[at].whole() - items[at + half].whole())
+        }
+      } by {
+        butterfly(old items, start, half, at)
+      }
+
       butterflies(edit items[start..start + half], edit items[start + half..start + 2 * half])
       proof if T.is_whole { doubles(old items, before, items, start, half) }
     }
@@ -258,6 +291,8 @@ simd fn transform<T: Coordinate>(edit items: [T]) {
 
 inline fn transform_eight<T: Coordinate>(edit x: [T]) {
   require x.size == 8
+  proved require eight_magnitudes(x, 0) <= Int.max_value()
+  claim never panics
   claim if T.is_whole {
     every at in 0..8 { x[at].whole() == eight_terms(old x, 0, at) }
   }
@@ -272,6 +307,11 @@ inline fn transform_eight<T: Coordinate>(edit x: [T]) {
 
 inline fn butterflies<T: Coordinate>(edit low: [T], edit high: [T]) {
   require low.size == high.size
+  proved require every at in 0..low.size {
+    fits(low[at].whole() + high[at].whole()) and fits(low[at].whole() - high[at].whole())
+  }
+
+  claim never panics
   claim if T.is_whole {
     every at in 0..low.size {
       low[at].whole() == (old low)[at].whole() + (old high)[at].whole()
@@ -286,6 +326,17 @@ inline fn butterflies<T: Coordinate>(edit low: [T], edit high: [T]) {
 
 simd fn add_rows<T: Coordinate>(edit out: [T], row_words: [u64], block: [T], start: Size) {
   require row_words.size == out.size, block.size.is_power_of_two()
+  proved require every item in block { has_negation(item) }
+  proved require if T.is_whole {
+    every row, word in row_words {
+      fits(
+        out[row].whole()
+          + sign(has_odd_overlap(word, start)) * block[Int(word & u64(block.size - 1))].whole()
+      )
+    }
+  }
+
+  claim never panics
   claim if T.is_whole {
     every row, word in row_words {
       out[row].whole()

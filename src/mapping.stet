@@ -83,6 +83,8 @@ pub fn Mapping.scale(self) -> F64 { 1.0 / F64(@column_weight()).sqrt() }
 
 // Shrinks a vector, which has to have `input_size` coordinates.
 pub fn Mapping.project<T: Coordinate>(self, vector: Vector<T>) -> Sketch<T> fails Problem {
+  claim never panics
+  claim terminates
   claim succeeds == (vector.size == @input_size)
   claim if succeeds { result.made_by == self }
   claim if succeeds and T.is_whole {

@@ -10,11 +10,31 @@ spec fn is_aligned(start: Int, size: Int) -> Bool {
     and start & (size - 1) == 0
 }
 
+spec fn total_of<T: Coordinate>(items: [T]) -> Int { items.sum(item => magnitude(item)) }
+
 // Row `word` of the Hadamard matrix times the `count` items from `start` on.
 spec fn walsh_sum<T: Coordinate>(items: [T], word: u64, start: Int, count: Size) -> Int {
   if count == 0 { return 0 }
   item = items.get(start + count - 1) else return 0
   walsh_sum(items, word, start, count - 1) + sign(has_odd_overlap(word, count - 1)) * item.whole()
+}
+
+// Every number that the transform works out is such a sum, which takes each item at most once.
+proof fn walsh_sum_fits<T: Coordinate>(items: [T], word: u64, start: Int, count: Size) {
+  about walsh_sum(items, word, start, count)
+
+  claim if 0 <= start and start + count <= items.size {
+    walsh_sum(items, word, start, count).abs() <= total_of(items)
+  }
+
+  if 0 <= start and start + count <= items.size { walsh_sum_is_bounded(items, word, start, count) }
+}
+
+proof fn walsh_sum_is_bounded<T: Coordinate>(items: [T], word: u64, start: Int, count: Size) {
+  require 0 <= start, start + count <= items.size
+  claim walsh_sum(items, word, start, count).abs() <= total_of(items[..start + count])
+
+  if count > 0 { walsh_sum_is_bounded(items, word, start, count - 1) }
 }
 
 // Whether each run of `size` items in `from..to` has been transformed by itself.
@@ -137,12 +157,51 @@ spec fn eight_terms<T: Coordinate>(items: [T], start: Int, at: Int) -> Int {
   a + two * b + four * (c + two * d)
 }
 
+spec fn eight_magnitudes<T: Coordinate>(items: [T], start: Int) -> Int {
+  require 0 <= start <= items.size - 8
+
+  magnitude(items[start])
+    + magnitude(items[start + 1])
+    + magnitude(items[start + 2])
+    + magnitude(items[start + 3])
+    + magnitude(items[start + 4])
+    + magnitude(items[start + 5])
+    + magnitude(items[start + 6])
+    + magnitude(items[start + 7])
+}
+
+proof fn eight_fit<T: Coordinate>(items: [T], start: Size) {
+  require start + 8 <= items.size
+  claim eight_magnitudes(items, start) <= total_of(items)
+
+  prove eight_magnitudes(items, start) == total_of(items[start..start + 8])
+}
+
 proof fn sum_of_eight<T: Coordinate>(items: [T], at: Size, start: Size) {
   require start % 8 == 0, start <= at < start + 8 <= items.size
   claim walsh_sum(items, u64(at), start, 8) == eight_terms(items, start, at - start) by {
     unfold walsh_sum(items, u64(at - start), start, 8) 9
     only_low_bits_matter(items, u64(at), u64(at - start), start, 8, 8)
   }
+}
+
+// A block's magnitudes are among the vector's, whatever signs they're given.
+proof fn block_fits<T: Coordinate>(vector: Vector<T>, start: Size, block: [T]) {
+  require start + block.size <= 1 << 56
+  require every at, value in block { magnitude(value) == vector.at(start + at).abs() }
+  claim total_of(block) <= Int.max_value()
+  claim every value in block { has_negation(value) }
+
+  block_total(vector, start, block, block.size)
+  total_fits(vector, start + block.size)
+}
+
+proof fn block_total<T: Coordinate>(vector: Vector<T>, start: Size, block: [T], count: Size) {
+  require count <= block.size, start + block.size <= 1 << 56
+  require every at, value in block { magnitude(value) == vector.at(start + at).abs() }
+  claim total_of(block[..count]) <= vector.total(start + count)
+
+  if count > 0 { block_total(vector, start, block, count - 1) }
 }
 
 // The high bits of a row's word only decide the sign of a block's share.
