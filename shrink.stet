@@ -2,6 +2,9 @@
 
 pub module
 
+must only panic explicitly
+must terminate
+
 import ./src/coordinate
 import ./src/distortion
 import ./src/fitting

@@ -112,6 +112,8 @@ internal inline fn add_magnitude<T: Coordinate>(total: T, index: Int, value: T) 
 
 // Negating first keeps the overflow guard out of the branch, so loops that call this use vectors.
 internal inline fn signed<T: Coordinate>(value: T, is_negative: Bool) -> T {
+  proved require has_negation(value)
+
   negated = 0 - value
   if is_negative { negated } else { value }
 }

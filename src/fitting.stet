@@ -28,11 +28,15 @@ pub fn fit<T: Coordinate>(examples: [Vector<T>], request: Request) -> Fit fails 
 // Tries this size, and then larger ones for as long as the examples are distorted too much.
 fn fit_from<T: Coordinate>(first_size: Int, examples: [Vector<T>], request: Request) -> Fit
     fails Problem {
+  require first_size >= 1
+
   input_size = common_size(examples)
   mean_nonzeros = examples.sum(example => F64(example.nonzero_count)) / F64(examples.size)
 
   var size = first_size, worst = 0.0
   for _ in 0..attempt_count {
+    invariant size >= 1
+
     if size >= input_size { fail :saves_nothing(size, input_size) }
 
     method = request.method else planning.method_for(mean_nonzeros, input_size, size)

@@ -231,10 +231,9 @@ fn nonzero_entries<T: Coordinate>(values: [T]) -> List<(Int, T)> {
 }
 
 fn spread<T: Coordinate>(size: Size, entries: [(Int, T)]) -> List<T> {
+  proved require are_in_order(entries, size)
   claim result.size == size
-  claim if are_in_order(entries, size) {
-    every index, value in result { value.whole() == value_at(entries, index) }
-  }
+  claim every index, value in result { value.whole() == value_at(entries, index) }
 
   var values = List<T>.filled(size, 0)
   for (index, value) in entries { values[index] = value }
