@@ -100,7 +100,7 @@ internal fn add_product<T: Coordinate>(edit out: [T], key: u64, vector: Vector<T
   }
 
   row_words = List.filled_by(out.size, row => draw.word(Keys(key).rows, row))
-  var block = List<T>.filled(block_size(out.size), 0), next = vector.next_nonzero(0)
+  var block = List<T>.filled(block_size(out.size), 0), next = vector.zeros_from(0)
   spec var done: Size = 0
   while next < vector.size {
     invariant done <= next and every index in done..next { vector.at(index) == 0 }
@@ -113,10 +113,10 @@ internal fn add_product<T: Coordinate>(edit out: [T], key: u64, vector: Vector<T
 
     decreases vector.size - next
 
-    start = next & ~(block.size - 1)
+    start = next - (next & (block.size - 1))
     prove done <= start and is_aligned(start, block.size)
     add_block(edit out, key, row_words, vector, start, edit block)
-    spec end = min(start + block.size, vector.size)
+    end = min(start + block.size, vector.size)
 
     // The zeros that pad the last block add nothing.
     prove every row in 0..out.size {
@@ -126,7 +126,7 @@ internal fn add_product<T: Coordinate>(edit out: [T], key: u64, vector: Vector<T
     }
 
     spec done = end
-    next = vector.next_nonzero(min(start + block.size, vector.size))
+    next = end + vector.zeros_from(end)
   }
 }
 

@@ -171,16 +171,15 @@ pub fn Vector.distance(self, other: Vector<T>) -> F64 fails Problem {
   }
 }
 
-// The first index from `from` on whose coordinate isn't zero, or the size if there's none.
-internal fn Vector.next_nonzero(self, from: Size) -> Size {
+// How many coordinates in a row are zero, from `from` on.
+internal fn Vector.zeros_from(self, from: Size) -> Size {
   require from <= @size
-  claim from <= result <= @size
-  claim every index in from..result { @at(index) == 0 }
+  claim from + result <= @size
+  claim every index in from..from + result { @at(index) == 0 }
 
   match @storage {
-    :dense(values) =>
-      from + (values[from..].find_where(value => value != 0) else values.size - from)
-    :sparse(entries) => entries.get(first_from(entries, from))?.0 else @size
+    :dense(values) => values[from..].find_where(value => value != 0) else values.size - from
+    :sparse(entries) => (entries.get(first_from(entries, from))?.0 else @size) - from
   }
 }
 
