@@ -1,5 +1,7 @@
 // Measures how well a mapping keeps the distances among some vectors.
 
+part proofs/distortion
+
 import ./coordinate { Coordinate }
 import ./mapping { Mapping }
 import ./problem { Problem }
@@ -11,16 +13,102 @@ pub data Distortion { lowest_ratio: F64, highest_ratio: F64, distance_count: Int
 // The largest relative error, in either direction.
 pub fn Distortion.worst(self) -> F64 { max(1.0 - @lowest_ratio, @highest_ratio - 1.0) }
 
+// The distance between examples `a` and `b`, or from `a` to zero if they're the same one.
+pub spec fn true_distance<T: Coordinate>(examples: [Vector<T>], a: Int, b: Int) -> F64 {
+  require 0 <= b <= a < examples.size
+
+  if a == b { return examples[a].length() }
+  examples[a].distance(examples[b]) catch _ { 0.0 }
+}
+
+// The estimate of that distance that a user would get from their sketches, divided by it.
+pub spec fn ratio_of<T: Coordinate>(
+  mapping: Mapping,
+  examples: [Vector<T>],
+  a: Int,
+  b: Int,
+) -> F64 {
+  require 0 <= b <= a < examples.size
+
+  estimate = {
+    sketch = mapping.project(examples[a])
+    if a == b { sketch.length() } else { sketch.distance(mapping.project(examples[b])) }
+  } catch _ {
+    0.0
+  }
+
+  estimate / true_distance(examples, a, b)
+}
+
+// Whether a ratio is between the lowest and the highest. One that's a NaN makes both of those NaNs.
+pub spec fn Distortion.covers(self, ratio: F64) -> Bool {
+  (@lowest_ratio <= ratio or @lowest_ratio.is_nan())
+    and (ratio <= @highest_ratio or @highest_ratio.is_nan())
+}
+
+// Whether one of the distances among the examples and zero has this ratio.
+pub spec fn has_ratio<T: Coordinate>(mapping: Mapping, examples: [Vector<T>], ratio: F64) -> Bool {
+  any a in 0..examples.size {
+    any b in 0..=a {
+      true_distance(examples, a, b) != 0.0 and is_same(ratio_of(mapping, examples, a, b), ratio)
+    }
+  }
+}
+
+pub spec fn is_same(a: F64, b: F64) -> Bool { a == b or (a.is_nan() and b.is_nan()) }
+
+// Whether the examples all have this size, and there's a distance among them and zero that isn't 0.
+pub spec fn can_measure<T: Coordinate>(examples: [Vector<T>], size: Int) -> Bool {
+  (every example in examples { example.size == size }) and any a in 0..examples.size {
+    any b in 0..=a { true_distance(examples, a, b) != 0.0 }
+  }
+}
+
 // Measures the distance between every two examples, and from each one to zero, so the time grows
 // with the square of their number.
 pub fn measure<T: Coordinate>(mapping: Mapping, examples: [Vector<T>]) -> Distortion fails Problem {
+  claim succeeds == can_measure(examples, mapping.input_size)
+
+  // No distance is distorted more than the result says.
+  claim if succeeds {
+    every a in 0..examples.size {
+      every b in 0..=a {
+        true_distance(examples, a, b) == 0.0 or result.covers(ratio_of(mapping, examples, a, b))
+      }
+    }
+  }
+
+  // Nor does it say more than it found.
+  claim if succeeds { has_ratio(mapping, examples, result.lowest_ratio) }
+  claim if succeeds {
+    result.highest_ratio == 0.0 or has_ratio(mapping, examples, result.highest_ratio)
+  }
+
   sketches = examples.map(example => mapping.project(example))
   var seen = Distortion { lowest_ratio: F64.infinity(), highest_ratio: 0.0, distance_count: 0 }
+  prove every at, example in examples {
+    example.size == mapping.input_size
+      and identical(sketches[at], mapping.project(example))
+      and sketches[at].made_by == mapping
+  }
+
   for at, example in examples {
-    seen.record(sketches[at].length(), example.length())
+    invariant seen.has_recorded(mapping, examples, at, 0)
+
     for other in 0..at {
-      seen.record(sketches[at].distance(sketches[other]), example.distance(examples[other]))
+      invariant seen.has_recorded(mapping, examples, at, other)
+
+      (estimate, distance) =
+        (sketches[at].distance(sketches[other]), example.distance(examples[other]))
+      prove identical(distance, true_distance(examples, at, other))
+      prove identical(estimate / distance, ratio_of(mapping, examples, at, other))
+      seen.record(estimate, distance)
     }
+
+    (estimate, length) = (sketches[at].length(), example.length())
+    prove identical(length, true_distance(examples, at, at))
+    prove identical(estimate / length, ratio_of(mapping, examples, at, at))
+    seen.record(estimate, length)
   }
 
   if seen.distance_count == 0 { fail :nothing_to_measure }
@@ -28,6 +116,15 @@ pub fn measure<T: Coordinate>(mapping: Mapping, examples: [Vector<T>]) -> Distor
 }
 
 fn Distortion.record(edit self, estimate: F64, distance: F64) {
+  claim if distance == 0.0 { identical(self, old self) } else { @covers(estimate / distance) }
+  claim every ratio: F64 {
+    if (old self).covers(ratio) { @covers(ratio) }
+  }
+
+  claim is_same(@lowest_ratio, old @lowest_ratio) or is_same(@lowest_ratio, estimate / distance)
+  claim is_same(@highest_ratio, old @highest_ratio) or is_same(@highest_ratio, estimate / distance)
+  claim @distance_count == old @distance_count + Int(distance != 0.0)
+
   // Equal vectors have equal sketches, and no ratio.
   if distance == 0.0 { return }
 

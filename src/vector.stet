@@ -161,6 +161,8 @@ pub fn Vector.length(self) -> F64 {
 
 // The Euclidean distance, which a mapping roughly keeps.
 pub fn Vector.distance(self, other: Vector<T>) -> F64 fails Problem {
+  claim succeeds == (other.size == @size)
+
   if other.size != @size { fail :wrong_size(@size, other.size) }
 
   match (@storage, other.storage) {
