@@ -47,6 +47,23 @@ pub fn fit<T: Coordinate>(
   }
 
   claim if succeeds {
+    distortion.keeps_distances(result.mapping, examples, tolerance)
+  }
+
+  // It gives the first of four sizes that's enough, and fails only if there's none.
+  spec request = fitting.Request { seed, tolerance, vector_count, risk, method }
+  claim if size_for(tolerance, max(vector_count, examples.size), risk) returns planned {
+    succeeds == fitting.has_a_fit(examples, request, planned)
+      and if succeeds {
+        fitting.is_first_fit(examples, request, planned, result.mapping)
+      }
+  }
+
+  claim if succeeds {
+    result.mapping.seed == seed and (method is none or method == result.mapping.method)
+  }
+
+  claim if succeeds {
     every example in examples { result.mapping.output_size < example.size }
   }
 

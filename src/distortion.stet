@@ -11,7 +11,15 @@ import ./vector { Vector }
 pub data Distortion { lowest_ratio: F64, highest_ratio: F64, distance_count: Int }
 
 // The largest relative error, in either direction.
-pub fn Distortion.worst(self) -> F64 { max(1.0 - @lowest_ratio, @highest_ratio - 1.0) }
+pub fn Distortion.worst(self) -> F64 {
+  claim every ratio: F64 {
+    if @covers(ratio) {
+      result.is_nan() or (1.0 - ratio <= result and ratio - 1.0 <= result)
+    }
+  }
+
+  max(1.0 - @lowest_ratio, @highest_ratio - 1.0)
+}
 
 // The distance between examples `a` and `b`, or from `a` to zero if they're the same one.
 pub spec fn true_distance<T: Coordinate>(examples: [Vector<T>], a: Int, b: Int) -> F64 {
@@ -56,6 +64,21 @@ pub spec fn has_ratio<T: Coordinate>(mapping: Mapping, examples: [Vector<T>], ra
 }
 
 pub spec fn is_same(a: F64, b: F64) -> Bool { a == b or (a.is_nan() and b.is_nan()) }
+
+// Whether no distance among the examples and zero is off by more than the tolerance.
+pub spec fn keeps_distances<T: Coordinate>(
+  mapping: Mapping,
+  examples: [Vector<T>],
+  tolerance: F64,
+) -> Bool {
+  every a in 0..examples.size {
+    every b in 0..=a {
+      true_distance(examples, a, b) == 0.0
+        or (1.0 - ratio_of(mapping, examples, a, b) <= tolerance
+          and ratio_of(mapping, examples, a, b) - 1.0 <= tolerance)
+    }
+  }
+}
 
 // Whether the examples all have this size, and there's a distance among them and zero that isn't 0.
 pub spec fn can_measure<T: Coordinate>(examples: [Vector<T>], size: Int) -> Bool {

@@ -1,7 +1,7 @@
 // Finds a mapping that's within a tolerance on some examples.
 
 import ./coordinate { Coordinate }
-import ./distortion { Distortion, measure }
+import ./distortion { Distortion, can_measure, keeps_distances, measure }
 import ./mapping { Mapping, Method }
 import ./planning
 import ./problem { Problem }
@@ -19,6 +19,60 @@ const attempt_count = 4
 
 pub data Request { seed: Int, tolerance: F64, vector_count: Size, risk: F64, method: Method? }
 
+// The size that's tried after `misses` smaller ones have missed the tolerance.
+pub spec fn size_after(first_size: Int, misses: Int) -> Int {
+  claim if first_size >= 0 { result >= first_size }
+
+  if misses <= 0 { return first_size }
+  size = size_after(first_size, misses - 1)
+  size + size.ceil_div(2)
+}
+
+// The mapping that's tried at a size, if that size saves something.
+pub spec fn candidate<T: Coordinate>(
+  examples: [Vector<T>],
+  request: Request,
+  size: Int,
+) -> Mapping? {
+  input_size = (try examples.first()).size
+  if not (1 <= size < input_size) { return none }
+
+  mean = examples.sum(example => F64(example.nonzero_count)) / F64(examples.size)
+  method = request.method else planning.method_for(mean, input_size, size)
+  Mapping(method, request.seed, input_size, size) catch _ { return none }
+}
+
+// Whether there's such a mapping, and it keeps the examples within the tolerance.
+pub spec fn is_enough<T: Coordinate>(examples: [Vector<T>], request: Request, size: Int) -> Bool {
+  mapping = candidate(examples, request, size) else return false
+  can_measure(examples, mapping.input_size)
+    and ((measure(mapping, examples).worst() <= request.tolerance) catch _ { false })
+}
+
+// Whether one of the four sizes from `first_size` on is enough.
+pub spec fn has_a_fit<T: Coordinate>(
+  examples: [Vector<T>],
+  request: Request,
+  first_size: Int,
+) -> Bool {
+  any misses in 0..4 { is_enough(examples, request, size_after(first_size, misses)) }
+}
+
+// Whether this is the mapping for one of those sizes, and none before it is enough.
+pub spec fn is_first_fit<T: Coordinate>(
+  examples: [Vector<T>],
+  request: Request,
+  first_size: Int,
+  mapping: Mapping,
+) -> Bool {
+  any misses in 0..4 {
+    candidate(examples, request, size_after(first_size, misses)) == mapping
+      and every earlier in 0..misses {
+        not is_enough(examples, request, size_after(first_size, earlier))
+      }
+  }
+}
+
 pub fn fit<T: Coordinate>(examples: [Vector<T>], request: Request) -> Fit fails Problem {
   size =
     planning.size_for(request.tolerance, max(request.vector_count, examples.size), request.risk)
@@ -29,13 +83,20 @@ pub fn fit<T: Coordinate>(examples: [Vector<T>], request: Request) -> Fit fails 
 fn fit_from<T: Coordinate>(first_size: Int, examples: [Vector<T>], request: Request) -> Fit
     fails Problem {
   require first_size >= 1
+  claim succeeds == has_a_fit(examples, request, first_size)
+  claim if succeeds { is_first_fit(examples, request, first_size, result.mapping) }
+  claim if succeeds { keeps_distances(result.mapping, examples, request.tolerance) }
 
   input_size = common_size(examples)
   mean_nonzeros = examples.sum(example => F64(example.nonzero_count)) / F64(examples.size)
 
   var size = first_size, worst = 0.0
-  for _ in 0..attempt_count {
+  for misses in 0..attempt_count {
     invariant size >= 1
+    invariant size == size_after(first_size, misses)
+    invariant every earlier in 0..misses {
+      not is_enough(examples, request, size_after(first_size, earlier))
+    }
 
     if size >= input_size { fail :saves_nothing(size, input_size) }
 

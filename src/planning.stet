@@ -9,6 +9,8 @@ import ./problem { Problem }
 // for every two vectors, and for each vector and zero. A size too large for an Int is given as the
 // largest Int.
 pub fn size_for(tolerance: F64, vector_count: Size, risk: F64) -> Int fails Problem {
+  claim succeeds == (0.0 < tolerance < 1.0 and 0.0 < risk < 1.0 and vector_count > 0)
+
   if not (0.0 < tolerance < 1.0) { fail :bad_tolerance(tolerance) }
   if not (0.0 < risk < 1.0) { fail :bad_risk(risk) }
   if vector_count == 0 { fail :nothing_to_measure }
