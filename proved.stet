@@ -13,6 +13,10 @@ pub fn fit_floats(examples: [Vector<F64>], seed: Int, tolerance: F64) -> Fit {
   shrink.fit(examples, seed, tolerance)
 }
 
+pub fn both_zeros(mapping: Mapping) -> (Sketch<Int>, Sketch<F64>) {
+  (mapping.zero<Int>(), mapping.zero<F64>())
+}
+
 pub fn use_floats(
   mapping: Mapping,
   edit a: Sketch<F64>,
@@ -149,6 +153,34 @@ pub fn subtract_whole(a: Sketch<Int>, b: Sketch<Int>) -> Sketch<Int> {
   }
 
   a.minus(b)
+}
+
+// Sketches of floats are added number by number, and that's refused only if one would be infinite.
+pub fn add_floats(a: Sketch<F64>, b: Sketch<F64>) -> Sketch<F64> {
+  claim succeeds
+    == (a.mapping() == b.mapping()
+      and every row, value in a.unscaled() { (value + b.unscaled()[row]).is_finite() })
+  claim if succeeds {
+    every row, value in result.unscaled() { value == a.unscaled()[row] + b.unscaled()[row] }
+  }
+
+  a.plus(b)
+}
+
+// So are they subtracted.
+pub fn subtract_floats(a: Sketch<F64>, b: Sketch<F64>) -> Sketch<F64> {
+  claim succeeds
+    == (a.mapping() == b.mapping()
+      and every row, value in a.unscaled() { (value - b.unscaled()[row]).is_finite() })
+  claim if succeeds {
+    every row, value in result.unscaled() { value == a.unscaled()[row] - b.unscaled()[row] }
+  }
+
+  a.minus(b)
+}
+
+pub fn scale_both(whole: Sketch<Int>, floats: Sketch<F64>) -> (List<F64>, List<F64>) {
+  (whole.scaled(), floats.scaled())
 }
 
 pub fn both_float_forms(

@@ -104,6 +104,8 @@ pub fn Mapping.project<T: Coordinate>(self, vector: Vector<T>) -> Sketch<T> fail
 
 // The sketch of a vector of zeros, from which updates can build any other.
 pub fn Mapping.zero<T: Coordinate>(self) -> Sketch<T> {
+  claim result.made_by == self and every value in result.values { value == 0 }
+
   Sketch { made_by: self, values: List<T>.filled(@output_size, 0) }
 }
 

@@ -38,6 +38,9 @@ pub fn Sketch.unscaled(self) -> [T] { @values }
 // The projection as an ordinary vector, for other code such as a search index. Nothing stops you
 // from comparing these across mappings.
 pub fn Sketch.scaled(self) -> List<F64> {
+  claim result.size == @values.size
+    and every row, value in @values { identical(result[row], F64(value) * @made_by.scale()) }
+
   scale = @made_by.scale()
   @values.map(value => F64(value) * scale)
 }
