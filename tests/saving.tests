@@ -1,4 +1,5 @@
 import bytes
+import codec
 import json
 import shrink { Mapping, Method, Sketch, Vector }
 import ./cases { Density, Shape, floats, whole_numbers }
@@ -28,6 +29,41 @@ test "mappings and sketches read back as they were" (shape: Shape, density: Dens
   expect is_same(json.try_decode<Sketch<F64>>(json.encode(rounded)), rounded)
   expect is_same(bytes.try_decode<Sketch<F64>>(bytes.encode(rounded)), rounded)
 }
+
+// The first version of the package wrote these, so they have to stay readable.
+test "what was stored before still reads back" {
+  (method, name, hex) = each(
+    (Method.signs, "signs", "842816cb56755ce9ec0219e803c0a5c03829"),
+    (Method.hashing, "hashing", "842816cb56755ce9ec0219e803c065173829"),
+    (Method.hadamard, "hadamard", "842816cb56755ce9ec0219e803c058373829"),
+  )
+  mapping = Mapping(method, -42, 1000, 2)
+  text = `{"method":"NAME","seed":-42,"input_size":1000,"output_size":2}`.replace("NAME", name)
+  expect json.decode<Mapping>(text) == mapping
+  expect bytes.try_decode<Mapping>(from_hex(hex)) == mapping
+}
+
+const stored_whole = "82380b817bed022c01ffff842816cb56755ce9ec0219e803c065173829"
+
+const stored_floats =
+  "82380b817bf1020000000000000840000000000000e0bf842816cb56755ce9ec0219e803c065173829"
+
+test "a sketch that was stored before is the one that its vector has today" {
+  mapping = Mapping(:hashing, -42, 1000, 2)
+  exact = mapping.project(Vector.sparse(1000, [(0, 1), (77, -300)]))
+  rounded = mapping.project(Vector.sparse(1000, [(0, 0.5), (77, -3.0)]))
+  expect is_same(bytes.try_decode<Sketch<Int>>(from_hex(stored_whole)), exact)
+  expect is_same(bytes.try_decode<Sketch<F64>>(from_hex(stored_floats)), rounded)
+}
+
+test "stored bytes that hold a NaN or an infinity are refused" {
+  // These replace the bytes of 3.0.
+  bad = each("000000000000f87f", "000000000000f07f", "000000000000f0ff")
+  expect bytes.try_decode<Sketch<F64>>(from_hex(stored_floats.replace("0000000000000840", bad)))
+    is none
+}
+
+fn from_hex(text: Str) -> List<u8> { codec.from_hex(text) else panic("it's hex") }
 
 fn is_same<T: shrink.Coordinate>(found: Sketch<T>?, sketch: Sketch<T>) -> Bool {
   found is some(back)
