@@ -36,6 +36,8 @@ test "magnitudes may add up to the limit, and no more" {
   expect Vector<Int>.dense([Int.min_value()]) fails :too_large
   expect Vector<F64>.dense([1e307]) succeeds
   expect Vector<F64>.dense([1e307, -1e306]) fails :too_large
+  expect Vector<F64>.sparse(99, [(9, -5e306), (0, 5e306)]) succeeds
+  expect Vector<F64>.sparse(99, [(9, -5.000001e306), (0, 5e306)]) fails :too_large
 }
 
 test "a distance is the root of the summed squares" (a: List<(u8, i8)>, b: List<(u8, i8)>) {
@@ -48,6 +50,19 @@ test "a distance is the root of the summed squares" (a: List<(u8, i8)>, b: List<
   squares = List.filled_by(size, index => (first[index] - second[index]).pow(2))
   expect Vector.dense(first).distance(Vector.dense(second)) == F64(squares.sum()).sqrt()
   expect Vector.dense(first).length() == F64(first.sum(value => value * value)).sqrt()
+
+  first_halves = Vector.dense(first.map(value => F64(value) / 2.0))
+  second_halves = Vector.dense(second.map(value => F64(value) / 2.0))
+  expect first_halves.distance(second_halves) == F64(squares.sum()).sqrt() / 2.0
+  expect first_halves.length() == Vector.dense(first).length() / 2.0
+}
+
+// `measure` passes over a distance of 0, so one that vanished would hide a distortion.
+test "vectors that differ by the least float are apart" {
+  (size, other) = (each(2, 99), each(0.0, 1e300))
+  a = Vector.sparse(size, [(0, other)])
+  b = Vector.sparse(size, [(0, other), (1, 5e-324)])
+  expect a.distance(b) == 5e-324 and b.distance(a) == 5e-324
 }
 
 test "vectors of different sizes have no distance" {

@@ -53,6 +53,31 @@ test "an update is refused just when it would overflow, and then changes nothing
   }
 }
 
+test "an update of floats adds its column, and is refused just when that would be infinite" {
+  mapping = Mapping(each(Method.all), each(0..4), 5, each(1, 2, 4))
+  amount = each(1e307, -1e307, 1e-300, -0.1)
+  var sketch = mapping.zero<F64>(), refused_count = 0
+
+  // The first column takes its rows to the limit, and then each is tried in both directions.
+  steps = List.filled(20, (0, amount))
+    + List.filled_by(10, at => (at % 5, if at < 5 { amount } else { -amount }))
+  for (index, change) in steps {
+    before = copy sketch.unscaled()
+    column = model.column(mapping, index)
+    expected = List.filled_by(before.size, row => before[row] + F64(column[row]) * change)
+    if expected.all(value => value.is_finite()) {
+      mapping.update(edit sketch, index, change)
+      expect sketch.unscaled() == expected
+    } else {
+      expect mapping.update(edit sketch, index, change) fails :too_large
+      expect sketch.unscaled() == before
+      refused_count += 1
+    }
+  }
+
+  expect (refused_count > 0) == (amount.abs() == 1e307)
+}
+
 test "a bad update changes nothing" {
   mapping = Mapping(each(Method.all), 5, 10, 4)
   var sketch = mapping.zero<F64>()
