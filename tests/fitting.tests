@@ -25,6 +25,7 @@ test "the method follows how sparse the examples are" {
 test "the method follows the mean number of nonzeros, in any order" {
   (counts, mean, method) = each(
     ([2, 90, 4], 32.0, Method.signs),
+    ([2, 90, 5], 97.0 / 3.0, Method.hashing),
     ([2, 3000, 1], 1001.0, Method.hadamard),
     ([0, 1200, 0], 400.0, Method.hashing),
     ([40, 1, 40], 27.0, Method.signs),
@@ -38,6 +39,7 @@ test "the method follows the mean number of nonzeros, in any order" {
 // that size, and are too many to hash at the larger ones.
 test "a fit gives the first size that's within the tolerance, with its method and the same seed" {
   set_time_limit(120s)
+  expect shrink.size_for(0.1, 1, risk: 0.999) == 89
   given = each(none, some(Method.signs), some(Method.hashing))
   plans: List<(Int, Method)> = [
     (89, :hashing),
@@ -82,6 +84,13 @@ test "the size allows for all the vectors that will be compared" {
     == shrink.size_for(0.2, 5000, 0.001)
   expect shrink.fit(examples, 1, 0.2, vector_count: 2).mapping.output_size
     == shrink.size_for(0.2, 4)
+}
+
+test "a sketch beats the sparse form only with fewer than two numbers for each nonzero" {
+  expect shrink.size_for(0.5, 20) == 152
+  (nonzeros, is_shorter) = each((76, false), (77, true))
+  fit = shrink.fit(examples_with(10_000, nonzeros), 1, 0.5, vector_count: 20)
+  expect fit.mapping.output_size == 152 and fit.beats_sparse_form() == is_shorter
 }
 
 test "a size that saves nothing is reported" {
