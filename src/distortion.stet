@@ -123,13 +123,11 @@ pub fn measure<T: Coordinate>(mapping: Mapping, examples: [Vector<T>]) -> Distor
 
       (estimate, distance) =
         (sketches[at].distance(sketches[other]), example.distance(examples[other]))
-      prove identical(distance, true_distance(examples, at, other))
       prove identical(estimate / distance, ratio_of(mapping, examples, at, other))
       seen.record(estimate, distance)
     }
 
     (estimate, length) = (sketches[at].length(), example.length())
-    prove identical(length, true_distance(examples, at, at))
     prove identical(estimate / length, ratio_of(mapping, examples, at, at))
     seen.record(estimate, length)
   }

@@ -92,7 +92,6 @@ fn fit_from<T: Coordinate>(first_size: Int, examples: [Vector<T>], request: Requ
 
   var size = first_size, worst = 0.0
   for misses in 0..attempt_count {
-    invariant size >= 1
     invariant size == size_after(first_size, misses)
     invariant every earlier in 0..misses {
       not is_enough(examples, request, size_after(first_size, earlier))

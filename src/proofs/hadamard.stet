@@ -107,10 +107,8 @@ proof fn butterfly<T: Coordinate>(items: [T], start: Size, half: Size, at: Size)
   claim walsh_sum(items, u64(at), at & ~(2 * half - 1), 2 * half) == low + high
   claim walsh_sum(items, u64(at + half), (at + half) & ~(2 * half - 1), 2 * half) == low - high
 
-  prove half.is_power_of_two() by bits
   prove at & ~(half - 1) == start and (at + half) & ~(half - 1) == start + half by bits
   prove at & ~(2 * half - 1) == start and (at + half) & ~(2 * half - 1) == start by bits
-  prove u64(at) & u64(half - 1) == u64(at + half) & u64(half - 1) by bits
   prove not has_odd_overlap(u64(at), half) and has_odd_overlap(u64(at + half), half) by bits
   second_half(items, u64(at), start, half, half)
   second_half(items, u64(at + half), start, half, half)

@@ -38,5 +38,4 @@ proof fn column_fits<T: Coordinate>(mapping: Mapping, vector: Vector<T>, column:
   }
 
   total_fits(vector, column + 1)
-  prove every row in 0..mapping.output_size { fits(mapping.product(vector, row, column + 1)) }
 }

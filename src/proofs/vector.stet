@@ -60,6 +60,8 @@ proof fn sparse_total<T: Coordinate>(vector: Vector<T>, entries: [(Int, T)], cou
 
   if count > 0 {
     sparse_total(vector, entries, count - 1)
+
+    // At most one entry has each index, so none can cancel another.
     one_more_index(entries, vector.size, count - 1)
   }
 }
