@@ -1,9 +1,24 @@
 // Random words that can be read in any order, so that a mapping needs no stored matrix. This is
 // SplitMix64. Any change here changes every mapping, and spoils the sketches that users have kept.
 
+// The matrices are defined by spec functions alone, such as these two. They repeat the code on
+// purpose, so that a slip in the code breaks a proof, and doesn't change the definition with it.
+internal spec fn nth_word(key: u64, position: Size) -> u64 {
+  state = key +% ((u64.wrap(position) +% 1) *% 0x9e37_79b9_7f4a_7c15)
+  first = (state ^ (state >> 30)) *% 0xbf58_476d_1ce4_e5b9
+  second = (first ^ (first >> 27)) *% 0x94d0_49bb_1331_11eb
+  second ^ (second >> 31)
+}
+
+internal spec fn nth_bit(key: u64, position: Size) -> Bool {
+  (nth_word(key, position / 64) >> (position % 64)) & 1 == 1
+}
+
 // Returns word number `position` of the stream that `key` names. A word can be the key of another
 // stream.
-internal fn word(key: u64, position: Int) -> u64 {
+internal fn word(key: u64, position: Size) -> u64 {
+  claim result == nth_word(key, position)
+
   state = key +% ((u64.wrap(position) +% 1) *% 0x9e37_79b9_7f4a_7c15)
   first = (state ^ (state >> 30)) *% 0xbf58_476d_1ce4_e5b9
   second = (first ^ (first >> 27)) *% 0x94d0_49bb_1331_11eb

@@ -21,12 +21,23 @@ type Keys { signs: u64, rows: u64 }
 fn Keys.new(key: u64) -> Keys { Keys { signs: draw.word(key, 0), rows: draw.word(key, 1) } }
 
 inline fn has_odd_overlap(row_word: u64, column: Size) -> Bool {
+  claim result == is_minus_one(row_word, column)
+
   (row_word & u64(column)).count_ones() & 1 == 1
 }
 
 internal spec fn entry(key: u64, row: Size, column: Size) -> Int {
-  keys = Keys(key)
-  sign(draw.is_negative(keys.signs, column) != has_odd_overlap(draw.word(keys.rows, row), column))
+  sign(is_flipped(key, column) != is_minus_one(word_of_row(key, row), column))
+}
+
+spec fn is_flipped(key: u64, column: Size) -> Bool { draw.nth_bit(draw.nth_word(key, 0), column) }
+
+// Which row of the Hadamard matrix an output keeps.
+spec fn word_of_row(key: u64, row: Size) -> u64 { draw.nth_word(draw.nth_word(key, 1), row) }
+
+// Whether the Hadamard matrix has -1 there.
+spec fn is_minus_one(row_word: u64, column: Size) -> Bool {
+  (row_word & u64(column)).count_ones() & 1 == 1
 }
 
 // Adds `value` times a column to `out`.
@@ -149,7 +160,7 @@ fn add_block<T: Coordinate>(
   }
 
   proved require row_words.size == out.size
-    and every row, word in row_words { word == draw.word(Keys(key).rows, row) }
+    and every row, word in row_words { word == word_of_row(key, row) }
   claim never panics
   claim if T.is_whole {
     every row in 0..out.size {
@@ -185,7 +196,7 @@ fn add_block<T: Coordinate>(
     if T.is_whole {
       product(key, vector, row, start + block.size)
         == product(key, vector, row, start)
-          + sign(has_odd_overlap(row_words[row], start)) * walsh_sum(
+          + sign(is_minus_one(row_words[row], start)) * walsh_sum(
             flipped,
             row_words[row],
             0,
@@ -216,7 +227,7 @@ simd fn flip_signs<T: Coordinate>(edit block: [T], key: u64, start: Size) {
   claim never panics
   claim if T.is_whole {
     every at, value in block {
-      value.whole() == sign(draw.is_negative(key, start + at)) * (old block)[at].whole()
+      value.whole() == sign(draw.nth_bit(key, start + at)) * (old block)[at].whole()
     }
   }
 
@@ -224,7 +235,7 @@ simd fn flip_signs<T: Coordinate>(edit block: [T], key: u64, start: Size) {
     invariant if T.is_whole {
       every at, value in block {
         value.whole()
-          == sign(at < group * 64 and draw.is_negative(key, start + at)) * (old block)[at].whole()
+          == sign(at < group * 64 and draw.nth_bit(key, start + at)) * (old block)[at].whole()
       }
     }
 
@@ -331,7 +342,7 @@ simd fn add_rows<T: Coordinate>(edit out: [T], row_words: [u64], block: [T], sta
     every row, word in row_words {
       fits(
         out[row].whole()
-          + sign(has_odd_overlap(word, start)) * block[Int(word & u64(block.size - 1))].whole()
+          + sign(is_minus_one(word, start)) * block[Int(word & u64(block.size - 1))].whole()
       )
     }
   }
@@ -341,7 +352,7 @@ simd fn add_rows<T: Coordinate>(edit out: [T], row_words: [u64], block: [T], sta
     every row, word in row_words {
       out[row].whole()
         == (old out)[row].whole()
-          + sign(has_odd_overlap(word, start)) * block[Int(word & u64(block.size - 1))].whole()
+          + sign(is_minus_one(word, start)) * block[Int(word & u64(block.size - 1))].whole()
     }
   }
 

@@ -19,9 +19,26 @@ type Bands { count: Size, width: Size, wide_count: Size }
 // The first row of a band, or the number of rows for the band after the last.
 spec fn Bands.first_row(self, band: Int) -> Int { band * @width + min(band, @wide_count) }
 
+spec fn bands_of(output_size: Size) -> Bands {
+  require output_size >= 1
+
+  count = output_size.isqrt()
+  Bands { count, width: output_size / count, wide_count: output_size % count }
+}
+
+// Where a column's entry in one band is, and whether it's -1.
+spec fn Bands.place(self, column_key: u64, band: Size) -> (Int, Bool) {
+  require band < @count
+  claim @first_row(band) <= result.0 < @first_row(band + 1) <= @first_row(@count)
+
+  bits = draw.nth_word(column_key, band)
+  width = if band < @wide_count { @width + 1 } else { @width }
+  (@first_row(band) + Int(bits) * width / (1 << 64), bits & 1 == 1)
+}
+
 fn Bands.new(output_size: Size) -> Bands {
   require output_size >= 1
-  claim result.first_row(result.count) == output_size
+  claim result == bands_of(output_size) and result.first_row(result.count) == output_size
 
   count = band_count(output_size)
   Bands { count, width: output_size / count, wide_count: output_size % count }
@@ -31,7 +48,7 @@ fn Bands.new(output_size: Size) -> Bands {
 inline fn Bands.entry(self, column_key: u64, band: Size) -> (Int, Bool) {
   proved require band < @count
   claim never panics
-  claim @first_row(band) <= result.0 < @first_row(band + 1) <= @first_row(@count)
+  claim result == @place(column_key, band)
 
   bits = draw.word(column_key, band)
   start = band * @width + min(band, @wide_count)
@@ -42,8 +59,8 @@ inline fn Bands.entry(self, column_key: u64, band: Size) -> (Int, Bool) {
 internal spec fn entry(key: u64, output_size: Size, row: Size, column: Size) -> Int {
   require output_size >= 1
 
-  bands = Bands(output_size)
-  entry_in_first(bands, bands.count, draw.word(key, column), row)
+  bands = bands_of(output_size)
+  entry_in_first(bands, bands.count, draw.nth_word(key, column), row)
 }
 
 // What the first `count` bands put in a row.
@@ -53,7 +70,7 @@ spec fn entry_in_first(bands: Bands, count: Size, column_key: u64, row: Size) ->
   claim if row >= bands.first_row(count) { result == 0 }
 
   if count == 0 { return 0 }
-  (found, is_negative) = bands.entry(column_key, count - 1)
+  (found, is_negative) = bands.place(column_key, count - 1)
   entry_in_first(bands, count - 1, column_key, row)
     + if found == row { sign(is_negative) } else { 0 }
 }
@@ -61,7 +78,7 @@ spec fn entry_in_first(bands: Bands, count: Size, column_key: u64, row: Size) ->
 proof fn no_other_band_has_its_row(bands: Bands, band: Size, count: Size, column_key: u64) {
   require band < count <= bands.count
 
-  spec found = bands.entry(column_key, band)
+  spec found = bands.place(column_key, band)
   claim entry_in_first(bands, count, column_key, found.0) == sign(found.1)
 
   if count > band + 1 {

@@ -53,7 +53,7 @@ pub fn Mapping.new(method: Method, seed: Int, input_size: Size, output_size: Int
 pub spec fn Mapping.entry(self, row: Size, column: Size) -> Int {
   claim -1 <= result <= 1
 
-  key = draw.key_of_seed(@seed)
+  key = draw.nth_word(u64.wrap(@seed), 0)
   match @method {
     :signs => signs.entry(key, row, column)
     :hashing => hashing.entry(key, @output_size, row, column)

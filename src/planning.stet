@@ -10,6 +10,7 @@ import ./problem { Problem }
 // largest Int.
 pub fn size_for(tolerance: F64, vector_count: Size, risk: F64) -> Int fails Problem {
   claim succeeds == (0.0 < tolerance < 1.0 and 0.0 < risk < 1.0 and vector_count > 0)
+  claim if succeeds { result >= 1 }
 
   if not (0.0 < tolerance < 1.0) { fail :bad_tolerance(tolerance) }
   if not (0.0 < risk < 1.0) { fail :bad_risk(risk) }

@@ -6,7 +6,7 @@ import ./coordinate {
 import ./draw
 
 internal spec fn entry(key: u64, row: Size, column: Size) -> Int {
-  sign(draw.is_negative(draw.word(key, column), row))
+  sign(draw.nth_bit(draw.nth_word(key, column), row))
 }
 
 // Adds `value` times a column to `out`. Each word of the column's stream has the signs of 64 rows.

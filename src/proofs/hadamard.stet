@@ -16,7 +16,7 @@ spec fn total_of<T: Coordinate>(items: [T]) -> Int { items.sum(item => magnitude
 spec fn walsh_sum<T: Coordinate>(items: [T], word: u64, start: Int, count: Size) -> Int {
   if count == 0 { return 0 }
   item = items.get(start + count - 1) else return 0
-  walsh_sum(items, word, start, count - 1) + sign(has_odd_overlap(word, count - 1)) * item.whole()
+  walsh_sum(items, word, start, count - 1) + sign(is_minus_one(word, count - 1)) * item.whole()
 }
 
 // Every number that the transform works out is such a sum, which takes each item at most once.
@@ -54,8 +54,7 @@ spec fn is_transformed<T: Coordinate>(
 
 proof fn overlaps_add_up(word: u64, start: Size, size: Size, at: Size) {
   require is_aligned(start, size), at < size, start + at <= 1 << 56
-  claim has_odd_overlap(word, start + at)
-    == (has_odd_overlap(word, start) != has_odd_overlap(word, at))
+  claim is_minus_one(word, start + at) == (is_minus_one(word, start) != is_minus_one(word, at))
 
   prove word & u64(start + at) == (word & u64(start)) | (word & u64(at)) by bits
 
@@ -88,7 +87,7 @@ proof fn second_half<T: Coordinate>(items: [T], word: u64, start: Size, half: Si
   require half.is_power_of_two(), count <= half, start + 2 * half <= items.size <= 1 << 56
   claim walsh_sum(items, word, start, half + count)
     == walsh_sum(items, word, start, half)
-      + sign(has_odd_overlap(word, half)) * walsh_sum(items, word, start + half, count)
+      + sign(is_minus_one(word, half)) * walsh_sum(items, word, start + half, count)
 
   if count > 0 {
     second_half(items, word, start, half, count - 1)
@@ -109,7 +108,7 @@ proof fn butterfly<T: Coordinate>(items: [T], start: Size, half: Size, at: Size)
 
   prove at & ~(half - 1) == start and (at + half) & ~(half - 1) == start + half by bits
   prove at & ~(2 * half - 1) == start and (at + half) & ~(2 * half - 1) == start by bits
-  prove not has_odd_overlap(u64(at), half) and has_odd_overlap(u64(at + half), half) by bits
+  prove not is_minus_one(u64(at), half) and is_minus_one(u64(at + half), half) by bits
   second_half(items, u64(at), start, half, half)
   second_half(items, u64(at + half), start, half, half)
   only_low_bits_matter(items, u64(at), u64(at + half), start, half, half)
@@ -213,13 +212,13 @@ proof fn block_share<T: Coordinate>(
 ) {
   require is_aligned(start, flipped.size), start + flipped.size <= 1 << 56, count <= flipped.size
   require every at, value in flipped {
-    value.whole() == sign(draw.is_negative(Keys(key).signs, start + at)) * vector.at(start + at)
+    value.whole() == sign(is_flipped(key, start + at)) * vector.at(start + at)
   }
 
-  spec word = draw.word(Keys(key).rows, row)
+  spec word = word_of_row(key, row)
   claim product(key, vector, row, start + count)
     == product(key, vector, row, start)
-      + sign(has_odd_overlap(word, start)) * walsh_sum(flipped, word, 0, count)
+      + sign(is_minus_one(word, start)) * walsh_sum(flipped, word, 0, count)
 
   if count > 0 {
     block_share(key, vector, row, start, flipped, count - 1)
