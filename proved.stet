@@ -1,6 +1,11 @@
 // This file is only here for its proofs. A generic function's claims are proved for the types that
 // it's used with, so these functions use each one with both kinds of number.
 
+// These cover the whole package. In shrink.stet they would have each user's release prove the
+// guards again, which fails, since it won't use our claims for that. test/user.sh would notice.
+must only panic explicitly
+must terminate
+
 import ./shrink { Fit, Mapping, Sketch, Vector }
 import ./src/coordinate { are_within_limit, fits }
 import ./src/vector { has_distinct_indexes, same_total }

@@ -2,9 +2,6 @@
 
 pub module
 
-must only panic explicitly
-must terminate
-
 import ./src/coordinate
 import ./src/distortion
 import ./src/fitting
