@@ -12,6 +12,7 @@ pub data Distortion { lowest_ratio: F64, highest_ratio: F64, distance_count: Int
 
 // The largest relative error, in either direction.
 pub fn Distortion.worst(self) -> F64 {
+  claim is_same(result, 1.0 - @lowest_ratio) or is_same(result, @highest_ratio - 1.0)
   claim every ratio: F64 {
     if @covers(ratio) {
       result.is_nan() or (1.0 - ratio <= result and ratio - 1.0 <= result)
