@@ -66,24 +66,40 @@ Mappings and sketches can be saved with `json` or `bytes`. A mapping is just its
 
 ## What's proved
 
-For whole numbers, with all three methods:
+**For whole numbers,** with all three methods:
+- A vector is accepted just when its magnitudes add up to at most 2^63 - 1, and any indexes are in range and distinct. A mapping projects every vector of its size.
 - The unscaled projection of a sum equals the sum of the projections, exactly.
-- The sparse and dense forms of a vector have the same projection.
-- An update that's accepted gives the projection of the changed vector.
+- The sparse and dense forms of a vector are accepted alike, and have the same projection.
+- That projection is the vector times a matrix that's defined apart from the code, by the method, the seed and the sizes alone.
+- An update gives the projection of the changed vector. Given the mapping's own sketch and an index in range, it's refused just when an output wouldn't fit, or the change is -2^63.
 - Adding or subtracting two sketches of one mapping is exact, and is refused only if a number wouldn't fit.
 
-For floats too:
+**For floats:**
+- A dense vector is accepted just when its magnitudes add up, in order, to at most 1e307. So is a sparse one whose indexes are in range and in order.
+- Given the mapping's own sketch and an index in range, an update is accepted if the change and the sketch's numbers are within 1e50 of zero.
+- Two sketches of one mapping are added or subtracted number by number, and that's refused only if one would be infinite.
+
+**For both:**
 - Sketches of different mappings can't be compared, added or subtracted, and a mapping won't update another's sketch.
 - A refused update changes nothing.
+- `scaled()` is each unscaled number times the mapping's `scale()`.
 - Making a mapping fails just when it would have no outputs or save nothing, and a fitted one is always shorter than the examples.
-- A fit reports what `measure` gives for its mapping, and that's within the tolerance. This is checked on every call. That `measure` itself is right is only tested.
+- `measure` reports the lowest and the highest ratio of estimated to true distance, over every two examples and each one and zero. It leaves out only distances of 0, and fails only if that's all of them, or an example has another size.
+- A fit reports what `measure` gives for its mapping, and none of those distances is off by more than the tolerance. That holds because the fit checks it on every call.
+- A fit gives the first of its four sizes that passes that check, with your seed, and with your method or the one for that size and the mean number of nonzeros. Given a valid tolerance and risk, it fails only if no size that saves something passes.
+- Projecting and updating never panic, so whole numbers never overflow in them. Nor can any other index or sum in the package's own code fail, short of measuring 2^63 distances, and every loop ends.
 
-The proofs are about calls that return. An overflow inside a projection would panic and not wrap, and that the limits on a vector rule it out is only tested.
+**Where the proofs stop.** They're about `Int` and `F64`, and suppose that memory doesn't run out. Those about `measure` and `fit` take each `length()` and `distance()` as given, along with the planned size and the choice of method.
+
+`stet add` still lists about 50 "unproved guards", because it doesn't look at claims. They're the ones that the last point above rules out, and they also stay in your program as checks. `stet prove deps` repeats the proofs.
 
 ## What's only tested
 
-- That the matrices are the intended random ones and keep distances, against a slow model and over hundreds of seeds. The same goes for the size formula and the choice of method.
-- Which vectors and updates are accepted.
-- Arithmetic on floats, including that the two forms give the same bits. Their sums and updates are only right up to rounding.
-- That a seed always gives the same mapping, and that what's saved reads back.
-- A million coordinates, in test/million.stet.
+- That the matrices keep distances, over hundreds of seeds, and agree with a slow model. The size formula, the choice of method and `scale()` are only tested too.
+- That `length()` and `distance()` are the Euclidean ones, for vectors and sketches, and that only equal vectors are at a distance of 0.
+- `distance_count`, the `mean_nonzeros` that a fit reports, and `beats_sparse_form()`.
+- What projecting and updating floats gives: that it's finite, and that the two forms give the same bits. Their sums and updates are only right up to rounding.
+- Which floats are accepted in the other cases: sparse entries that are out of order, and updates above 1e50.
+- Most of the reasons that refusals give.
+- That a seed gives the numbers that it did in the first version, and that what's saved, then or now, reads back.
+- A million coordinates, in test/million.stet, and the example above in a new project, in test/user.sh.
