@@ -110,11 +110,6 @@ pub fn measure<T: Coordinate>(mapping: Mapping, examples: [Vector<T>]) -> Distor
 
   sketches = examples.map(example => mapping.project(example))
   var seen = Distortion { lowest_ratio: F64.infinity(), highest_ratio: 0.0, distance_count: 0 }
-  prove every at, example in examples {
-    example.size == mapping.input_size
-      and identical(sketches[at], mapping.project(example))
-      and sketches[at].made_by == mapping
-  }
 
   for at, example in examples {
     invariant seen.has_recorded(mapping, examples, at, 0)

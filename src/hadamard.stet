@@ -257,8 +257,10 @@ simd fn transform<T: Coordinate>(edit items: [T]) {
 
   // The first three rounds pair items that are too close together to fill a vector register.
   for start in 0..items.size by 8 {
-    // The runs before `start` are transformed, and the rest are untouched.
+    // The runs before `start` are transformed.
     invariant if T.is_whole { is_transformed(old items, items, 0, start, 8) }
+
+    // The rest are untouched.
     invariant every at in start..items.size { identical(items[at], (old items)[at]) }
 
     proof eight_fit(old items, start)

@@ -36,6 +36,12 @@ internal simd fn add_column<T: Coordinate>(edit out: [T], key: u64, column: Size
     }
 
     bits = draw.word(column_key, group)
+
+    // Without this step, the proof takes a long search.
+    prove every row in group * 64..min(group * 64 + 64, out.size) {
+      entry(key, row, column) == sign((bits >> (row - group * 64)) & 1 == 1)
+    }
+
     edit rows = out[group * 64..min(group * 64 + 64, out.size)]
     for at in 0..rows.size { rows[at] += signed(value, (bits >> at) & 1 == 1) }
   }

@@ -26,15 +26,6 @@ proof fn walsh_sum_fits<T: Coordinate>(items: [T], word: u64, start: Int, count:
   claim if 0 <= start and start + count <= items.size {
     walsh_sum(items, word, start, count).abs() <= total_of(items)
   }
-
-  if 0 <= start and start + count <= items.size { walsh_sum_is_bounded(items, word, start, count) }
-}
-
-proof fn walsh_sum_is_bounded<T: Coordinate>(items: [T], word: u64, start: Int, count: Size) {
-  require 0 <= start, start + count <= items.size
-  claim walsh_sum(items, word, start, count).abs() <= total_of(items[..start + count])
-
-  if count > 0 { walsh_sum_is_bounded(items, word, start, count - 1) }
 }
 
 // Whether each run of `size` items in `from..to` has been transformed by itself.
