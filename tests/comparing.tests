@@ -103,3 +103,17 @@ test "scaled numbers keep their signs, and the distances that the sketches give"
   distance = math.sum_of_pairs(a.scaled(), b.scaled(), (x, y) => (x - y) * (x - y)).sqrt()
   expect distance.is_near(a.distance(b), 1e-12 * (a.length() + b.length()))
 }
+
+test "sketches near the largest float have a finite distance, if their vectors do" {
+  mapping = Mapping(each(Method.all), 1, 900, 400)
+  var a = mapping.zero<F64>(), b = mapping.zero<F64>()
+  for (index, count) in [(2, 7), (3, 3)] {
+    for _ in 0..count {
+      mapping.update(edit a, index, 1e307)
+      mapping.update(edit b, index, -1e307)
+    }
+  }
+
+  // The vectors differ by 14e307 and 6e307.
+  expect a.distance(b).is_near(15.23e307, 1.5e307)
+}
