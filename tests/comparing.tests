@@ -117,3 +117,24 @@ test "sketches near the largest float have a finite distance, if their vectors d
   // The vectors differ by 14e307 and 6e307.
   expect a.distance(b).is_near(15.23e307, 1.5e307)
 }
+
+// Doubling changes no rounding, so these go from the least float until a sum is refused. An answer
+// is infinite only if no float could hold it.
+test "lengths and distances are the same in every unit that a sketch can reach" (
+  shape: Shape,
+  first: (Density, Int),
+  second: (Density, Int),
+) {
+  mapping = shape.mapping()
+  x = whole_numbers(mapping.input_size, first.0, first.1).map(value => value % 1000)
+  y = whole_numbers(mapping.input_size, second.0, second.1).map(value => value % 1000)
+  (exact_a, exact_b) = (mapping.project(Vector.dense(x)), mapping.project(Vector.dense(y)))
+  (length, distance) = (exact_a.length(), exact_a.distance(exact_b))
+
+  var a = mapping.project(Vector.dense(x.map(value => F64(value).ldexp(-1074))))
+  var b = mapping.project(Vector.dense(y.map(value => F64(value).ldexp(-1074))))
+  for power in -1074..1024 {
+    expect a.length() == length.ldexp(power) and a.distance(b) == distance.ldexp(power)
+    (a, b) = (a.plus(a), b.plus(b)) catch :too_large { return }
+  }
+}
