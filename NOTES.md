@@ -22,5 +22,5 @@
 - A `vector_count` below the number of examples counts as that number.
 - A fit always uses the seed that it's given. When it tries a larger size, it chooses the method again, unless one was given.
 - Float examples that differ by less than a projection's rounding make a fit fail, as `:too_distorted`, or as `:saves_nothing` if the size grows that far first.
-- Float sketches that were added or updated until they're near the largest float can have an infinite distance.
+- A sketch's length or distance is infinite if the estimate is beyond the largest float, which takes sums or updates.
 - Sketches have no `==` outside the package. Compare their `unscaled()` numbers, or use `distance`.

@@ -11,7 +11,13 @@ internal fn length<T: Coordinate>(values: [T], weight: Size = 1) -> F64 {
 internal fn distance<T: Coordinate>(a: [T], b: [T], weight: Size = 1) -> F64 {
   require a.size == b.size
 
-  root(weight, factor => math.sum_of_pairs(a, b, (x, y) => square(x.gap(y) * factor)))
+  root(weight, factor => math.sum_of_pairs(a, b, (x, y) => square(scaled_gap(x, y, factor))))
+}
+
+// The gap between two large floats can overflow, so they're shrunk before they're subtracted. They
+// can't be grown first, since two equal ones may be large.
+inline fn scaled_gap<T: Coordinate>(x: T, y: T, factor: F64) -> F64 {
+  if factor < 1.0 { F64(x) * factor - F64(y) * factor } else { x.gap(y) * factor }
 }
 
 inline fn square(number: F64) -> F64 { number * number }
