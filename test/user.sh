@@ -1,5 +1,6 @@
 #!/bin/sh
-# Adds the package to a new project, as a user would, and releases and runs the README's example.
+# Adds the package to a new project, as a user would, releases and runs the README's example, and
+# tries a misuse.
 set -eu
 
 package=$PWD
@@ -17,3 +18,19 @@ stet release
 sed -n 's|.*Console.print.*  // ||p' src/main.stet > expected
 test -s expected
 out/main | diff expected -
+
+# `==` would answer for sketches of different mappings too, so a user mustn't have it.
+cat > src/main.stet <<'END'
+import you/shrink { Mapping }
+
+fn main() {
+  a = Mapping(:signs, 1, 9, 4).zero<Int>()
+  b = Mapping(:signs, 2, 9, 4).zero<Int>()
+  Console.print("{a == b}")
+}
+END
+if stet check > refusal 2>&1; then
+  echo "== compares sketches of different mappings" >&2
+  exit 1
+fi
+grep not-comparable refusal
