@@ -36,7 +36,7 @@ Coordinates are `Int` or `F64`. A *sketch* is a projected vector. Every refusal 
 
 | Call | What it does |
 |-|-|
-| `Vector.dense(values)`, `Vector.sparse(size, entries)` | Checks a vector, given whole or as (index, value) pairs in any order. It has a `length()` and an exact `distance(other)` |
+| `Vector.dense(values)`, `Vector.sparse(size, entries)` | Checks a vector, given whole or as (index, value) pairs in any order. It has a `length()` and a true `distance(other)` |
 | `shrink.fit(examples, seed, tolerance)` | Returns a `mapping` and its `distortion` on the examples. It also takes `vector_count`, `risk` and `method` |
 | `shrink.measure(mapping, vectors)` | Returns the distortion on other vectors: `lowest_ratio`, `highest_ratio` and `worst()` |
 | `shrink.size_for(tolerance, vector_count)`, `Mapping(method, seed, input_size, output_size)` | Plans a size and makes a mapping, with no examples |
@@ -46,11 +46,15 @@ Coordinates are `Int` or `F64`. A *sketch* is a projected vector. Every refusal 
 | `sketch.plus(other)`, `sketch.minus(other)` | Returns the sketch of the sum or the difference |
 | `sketch.unscaled()`, `sketch.scaled()` | Returns its numbers, as exact sums or as floats that keep distances |
 
-Mappings and sketches can be saved with `json` or `bytes`. A mapping is just its method, seed and two sizes, and a saved sketch includes them. Sketches of different mappings fail with `:different_mappings`.
+Mappings and sketches can be saved with `json` or `bytes`. A mapping is just its method, seed and two sizes, and a saved sketch includes them. Sketches of different mappings fail with `:different_mappings`. Check the `output_size` of a mapping that someone else saved, since one that's too large for memory ends your program when you use it.
+
+With floats, every coordinate shares a sketch's rounding. An update of 1e17 wipes out coordinates near 1, and taking it back doesn't restore them, so project the vector again after such a mistake.
 
 ## How it chooses
 
-**The size** comes from Achlioptas's bound. With random signs, all the distances among `vector_count` vectors are within the tolerance, except for the fraction `risk` of seeds, which is 0.01 by default. If you leave out `vector_count`, the size only allows for the examples. The other two methods use the same size, for which no such bound is claimed.
+**The size** comes from Achlioptas's bound. With random signs, all the distances among `vector_count` vectors are within the tolerance, except for the fraction `risk` of seeds, which is 0.01 by default. If you leave out `vector_count`, the size only allows for the examples.
+
+**The other two methods use the same size, and can miss more often than `risk`** on vectors that weren't among the examples. That matters most for dense vectors that differ in only a few neighboring coordinates, such as versions of one picture. Among 1,000 of those, `:hadamard` left a few distances off by up to 16% at a tolerance of 10%, for nearly every seed. If every distance counts, pass `method: :signs`, or `:hashing`, which is faster and kept to the risk on those vectors.
 
 **The method** follows the examples' mean number of nonzeros. These times are for a million coordinates and 2,338 outputs, on one core.
 
@@ -80,13 +84,13 @@ Mappings and sketches can be saved with `json` or `bytes`. A mapping is just its
 - Two sketches of one mapping are added or subtracted number by number, and that's refused only if one would be infinite.
 
 **For both:**
-- Sketches of different mappings can't be compared, added or subtracted, and a mapping won't update another's sketch.
+- `distance`, `plus` and `minus` refuse sketches of different mappings, and a mapping won't update another's sketch.
 - A refused update changes nothing.
 - `scaled()` is each unscaled number times the mapping's `scale()`.
 - Making a mapping fails just when it would have no outputs or save nothing, and a fitted one is always shorter than the examples.
 - `measure` reports the lowest and the highest ratio of estimated to true distance, over every two examples and each one and zero. It leaves out only distances of 0, and fails only if that's all of them, or an example has another size.
 - A fit reports what `measure` gives for its mapping, and none of those distances is off by more than the tolerance. That holds because the fit checks it on every call.
-- A fit gives the first of its four sizes that passes that check, with your seed, and with your method or the one for that size and the mean number of nonzeros. Given a valid tolerance and risk, it fails only if no size that saves something passes.
+- A fit gives the first of its four sizes that passes that check, with your seed, and with your method or the one for that size and the mean number of nonzeros. Given a valid tolerance and risk, it fails only if none of the four both saves something and passes. It tries no other size, though one might pass.
 - Projecting and updating never panic, so whole numbers never overflow in them. Nor can any other index or sum in the package's own code fail, short of measuring 2^63 distances, and every loop ends.
 
 **Where the proofs stop.** They're about `Int` and `F64`, and suppose that memory doesn't run out. Those about `measure` and `fit` take each `length()` and `distance()` as given, along with the planned size and the choice of method.
@@ -95,11 +99,11 @@ Mappings and sketches can be saved with `json` or `bytes`. A mapping is just its
 
 ## What's only tested
 
-- That the matrices keep distances, over hundreds of seeds, and agree with a slow model. The size formula, the choice of method and `scale()` are only tested too.
+- That the matrices agree with a slow model, and keep one vector's length over hundreds of seeds. Signs and hashing are also tried on all the distances among 100 vectors. The size formula, the choice of method and `scale()` are only tested too.
 - That `length()` and `distance()` are the Euclidean ones, for vectors and sketches, and that only equal vectors are at a distance of 0.
 - `distance_count`, the `mean_nonzeros` that a fit reports, and `beats_sparse_form()`.
 - What projecting and updating floats gives: that it's finite, and that the two forms give the same bits. Their sums and updates are only right up to rounding.
 - Which floats are accepted in the other cases: sparse entries that are out of order, and updates above 1e50.
-- Most of the reasons that refusals give.
+- Most of the reasons that refusals give, and that sketches have no `==`.
 - That a seed gives the numbers that it did in the first version, and that what's saved, then or now, reads back.
 - A million coordinates, in test/million.stet, and the example above in a new project, in test/user.sh.

@@ -25,7 +25,8 @@ pub const default_risk = 0.01
 // Chooses a mapping that keeps the distances among the examples, and their lengths, within
 // `tolerance`: 0.1 allows 90% to 110%. If the examples are a sample, give `vector_count`, the
 // number of vectors that you'll compare in all. The method follows how sparse they are, unless you
-// give one.
+// give one. Only with `:signs` does `risk` bound the chance that those other vectors miss the
+// tolerance. The method for dense data can miss far more often, as README.md shows.
 pub fn fit<T: Coordinate>(
   examples: [Vector<T>],
   seed: Int,
