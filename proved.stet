@@ -18,6 +18,12 @@ pub fn fit_floats(examples: [Vector<F64>], seed: Int, tolerance: F64) -> Fit {
   shrink.fit(examples, seed, tolerance)
 }
 
+// However you came by a mapping, and so by a sketch, it has at most 16,777,216 outputs.
+pub proof fn outputs_are_limited(mapping: Mapping, whole: Sketch<Int>, floats: Sketch<F64>) {
+  claim mapping.output_size <= 16_777_216
+  claim whole.unscaled().size <= 16_777_216 and floats.unscaled().size <= 16_777_216
+}
+
 pub fn both_zeros(mapping: Mapping) -> (Sketch<Int>, Sketch<F64>) {
   (mapping.zero<Int>(), mapping.zero<F64>())
 }

@@ -17,13 +17,17 @@ import ./vector { Vector, total_fits }
 
 pub type Method = signs | hashing | hadamard
 
+// A sketch of this size takes 128 MiB. Without a limit, a tiny tolerance or a damaged save could
+// ask for more memory than there is, which would end the caller's program.
+pub const max_output_size = 16_777_216
+
 // Two mappings are the same if these four fields are.
 pub type Mapping {
   pub readonly method: Method,
   pub readonly seed: Int,
   pub readonly input_size: Size,
   pub readonly output_size: Size,
-} where 1 <= output_size < input_size
+} where 1 <= output_size < input_size and output_size <= max_output_size
 
 Mapping is Equal
 pub Mapping is Json, Bytes
@@ -37,7 +41,7 @@ Mapping is Shown {
 // Makes a mapping of a size that you choose, which is checked against no examples.
 pub fn Mapping.new(method: Method, seed: Int, input_size: Size, output_size: Int) -> Mapping
     fails Problem {
-  claim succeeds == (1 <= output_size < input_size)
+  claim succeeds == (1 <= output_size < input_size and output_size <= 16_777_216)
   claim if output_size >= max(input_size, 1) { fails Problem.saves_nothing(_, _) }
   claim if succeeds {
     (result.method, result.seed) == (method, seed)
