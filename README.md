@@ -46,7 +46,7 @@ Coordinates are `Int` or `F64`. A *sketch* is a projected vector. Every refusal 
 | `sketch.plus(other)`, `sketch.minus(other)` | Returns the sketch of the sum or the difference |
 | `sketch.unscaled()`, `sketch.scaled()` | Returns its numbers, as exact sums or as floats that keep distances |
 
-Mappings and sketches can be saved with `json` or `bytes`. A mapping is just its method, seed and two sizes, and a saved sketch includes them. Sketches of different mappings fail with `:different_mappings`. Check the `output_size` of a mapping that someone else saved, since one that's too large for memory ends your program when you use it.
+Mappings and sketches can be saved with `json` or `bytes`. A mapping is just its method, seed and two sizes, and a saved sketch includes them. Sketches of different mappings fail with `:different_mappings`.
 
 With floats, every coordinate shares a sketch's rounding. An update of 1e17 wipes out coordinates near 1, and taking it back doesn't restore them, so project the vector again after such a mistake.
 
@@ -66,7 +66,9 @@ With floats, every coordinate shares a sketch's rounding. An update of 1e17 wipe
 
 **The check** measures the distance between every two examples, and from each to zero, so its time grows with the square of their number. If one misses the tolerance, the size grows by half. After four sizes, the fit fails with `:too_distorted`.
 
-**A size that saves nothing,** because it isn't below the number of coordinates, fails with `:saves_nothing`. A very sparse vector may still take less room than its sketch does, and `fit.beats_sparse_form()` is then false. A sketch takes 8 bytes for each output, and a tenth of the tolerance takes about 100 times the outputs, so look at `size_for` before you ask for a tiny one.
+**A size that saves nothing,** because it isn't below the number of coordinates, fails with `:saves_nothing`. A very sparse vector may still take less room than its sketch does, and `fit.beats_sparse_form()` is then false.
+
+**A mapping has at most 16,777,216 outputs.** A sketch takes 8 bytes for each, which is 128 MiB at the limit, and `fit` and `measure` hold one for each example. Making a larger mapping fails with `:too_many_outputs`, and so does a fit that reaches such a size, unless it also saves nothing. A saved mapping or sketch beyond the limit fails to read, whichever version wrote it. A tenth of the tolerance takes about 100 times the outputs, and `size_for` gives the size even if it's beyond the limit.
 
 ## What's proved
 
@@ -87,10 +89,11 @@ With floats, every coordinate shares a sketch's rounding. An update of 1e17 wipe
 - `distance`, `plus` and `minus` refuse sketches of different mappings, and a mapping won't update another's sketch.
 - A refused update changes nothing.
 - `scaled()` is each unscaled number times the mapping's `scale()`.
-- Making a mapping fails just when it would have no outputs or save nothing, and a fitted one is always shorter than the examples.
+- No mapping or sketch has more than 16,777,216 outputs. For one that's read from a save, that's checked on every read.
+- Making a mapping fails just when it would have no outputs, save nothing or exceed that limit, and a fitted one is always shorter than the examples.
 - `measure` reports the lowest and the highest ratio of estimated to true distance, over every two examples and each one and zero. It leaves out only distances of 0, and fails only if that's all of them, or an example has another size.
 - A fit reports what `measure` gives for its mapping, and none of those distances is off by more than the tolerance. That holds because the fit checks it on every call.
-- A fit gives the first of its four sizes that passes that check, with your seed, and with your method or the one for that size and the mean number of nonzeros. Given a valid tolerance and risk, it fails only if none of the four both saves something and passes. It tries no other size, though one might pass.
+- A fit gives the first of its four sizes that passes that check, with your seed, and with your method or the one for that size and the mean number of nonzeros. Given a valid tolerance and risk, it fails only if none of the four saves something, is within the limit and passes. It tries no other size, though one might pass.
 - Projecting and updating never panic, so whole numbers never overflow in them. Nor can any other index or sum in the package's own code fail, short of measuring 2^63 distances, and every loop ends.
 
 **Where the proofs stop.** They're about `Int` and `F64`, and suppose that memory doesn't run out. Those about `measure` and `fit` take each `length()` and `distance()` as given, along with the planned size and the choice of method.
@@ -106,4 +109,4 @@ With floats, every coordinate shares a sketch's rounding. An update of 1e17 wipe
 - Which floats are accepted in the other cases: sparse entries that are out of order, and updates above 1e50.
 - Most of the reasons that refusals give, and that sketches have no `==`.
 - That a seed gives the numbers that it did in the first version, and that what's saved, then or now, reads back.
-- A million coordinates, in test/million.stet, and the example above in a new project, in test/user.sh.
+- A million coordinates, in test/million.stet, sketches at the limit on outputs, in test/largest.stet, and the example above in a new project, in test/user.sh.

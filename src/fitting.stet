@@ -28,7 +28,7 @@ pub spec fn size_after(first_size: Int, misses: Int) -> Int {
   size + size.ceil_div(2)
 }
 
-// The mapping that's tried at a size, if that size saves something.
+// The mapping that's tried at a size, if that size saves something and is within the limit.
 pub spec fn candidate<T: Coordinate>(
   examples: [Vector<T>],
   request: Request,

@@ -26,3 +26,8 @@ test "after four sizes, it reports the last one's distortion" {
 test "it doesn't grow to a size that saves nothing" {
   expect fit_from(16, examples(36), request(0.001)) fails :saves_nothing(36, 36)
 }
+
+test "it doesn't grow beyond the limit on outputs" {
+  pair = [Vector.sparse(1 << 50, [(0, 3), (1, -2)])]
+  expect fit_from(11_184_811, pair, request(1e-9)) fails :too_many_outputs(16_777_217, 16_777_216)
+}

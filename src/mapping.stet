@@ -43,6 +43,7 @@ pub fn Mapping.new(method: Method, seed: Int, input_size: Size, output_size: Int
     fails Problem {
   claim succeeds == (1 <= output_size < input_size and output_size <= 16_777_216)
   claim if output_size >= max(input_size, 1) { fails Problem.saves_nothing(_, _) }
+  claim if 16_777_216 < output_size < input_size { fails Problem.too_many_outputs(_, _) }
   claim if succeeds {
     (result.method, result.seed) == (method, seed)
       and (result.input_size, result.output_size) == (input_size, output_size)
@@ -50,6 +51,7 @@ pub fn Mapping.new(method: Method, seed: Int, input_size: Size, output_size: Int
 
   if output_size < 1 { fail :empty_output }
   if output_size >= input_size { fail :saves_nothing(output_size, input_size) }
+  if output_size > max_output_size { fail :too_many_outputs(output_size, max_output_size) }
   Mapping { method, seed, input_size, output_size }
 }
 

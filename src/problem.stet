@@ -8,6 +8,7 @@ pub type Problem =
   | wrong_size(expected: Int, found: Int)
   | empty_output
   | saves_nothing(output_size: Int, input_size: Int)
+  | too_many_outputs(output_size: Int, limit: Int)
   | different_mappings
   | nothing_to_measure
   | bad_tolerance(F64)
@@ -25,6 +26,8 @@ Problem is Shown {
       :empty_output => "a mapping needs at least one output"
       :saves_nothing(output_size, input_size) =>
         "{output_size} outputs would save nothing on vectors of {input_size} coordinates"
+      :too_many_outputs(output_size, limit) =>
+        "{output_size} outputs are more than the limit of {limit}"
       :different_mappings => "outputs of different mappings can't be used together"
       :nothing_to_measure => "there has to be an example that isn't all zeros"
       :bad_tolerance(tolerance) => "the tolerance has to be above 0 and below 1, not {tolerance}"

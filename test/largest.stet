@@ -1,0 +1,39 @@
+// Uses each method at the limit on outputs, and checks that nothing goes beyond it.
+
+import bytes
+import json
+import shrink { Mapping, Method, Sketch, Vector }
+
+const size = 1 << 50
+const limit = 16_777_216
+
+data Broken { promise: Text }
+
+fn ensure(is_kept: Bool, promise: Str) {
+  if not is_kept { fail Broken { promise } }
+}
+
+fn try_method(method: Method) {
+  mapping = Mapping(method, 1, size, limit)
+  var sketch = mapping.project(Vector.sparse(size, [(0, 3), (9, -4)]))
+  ensure(sketch.length().is_near(5.0, 0.01), "the length is kept")
+
+  mapping.update(edit sketch, 0, -3)
+  mapping.update(edit sketch, 9, 4)
+  ensure(sketch.length() == 0.0, "updates agree")
+
+  back = bytes.try_decode<Sketch<Int>>(bytes.encode(sketch))
+  ensure(back is some(found) and found.mapping() == mapping, "it reads back")
+}
+
+// A sketch of zeros, with nothing wrong but perhaps its size.
+fn is_read(output_size: Size) -> Bool {
+  mapping = `{"method":"signs","seed":1,"input_size":99999999,"output_size":` + "{output_size}}"
+  text = `{"mapping":` + mapping + `,"unscaled":[0` + ",0".repeat(output_size - 1) + "]}"
+  json.try_decode<Sketch<Int>>(text) is not none
+}
+
+fn main() {
+  for method in Method.all { try_method(method) }
+  ensure(is_read(limit) and not is_read(limit + 1), "a saved sketch reads only within the limit")
+}
