@@ -108,6 +108,16 @@ test "examples that differ by less than rounding does are reported" {
   expect shrink.fit([a, b], 1, 0.3) fails :too_distorted(worst) and worst == 1.0
 }
 
+test "float examples that differ only by rounding don't stop a fit" {
+  size = each(1_000_000, 2000)
+  a = Vector.sparse(size, [(0, 1.0), (1, 0.1 + 0.2)])
+  b = Vector.sparse(size, [(0, 1.0), (1, 0.3)])
+  fit = shrink.fit([a, b, Vector.sparse(size, [(5, 2.0)])], seed: 42, tolerance: 0.1)
+  expect fit.mapping == Mapping(:signs, 42, size, 900)
+  expect fit.distortion.distance_count == 5 and fit.distortion.worst().to_fixed(3) == "0.011"
+  expect a.distance(b) > 0.0
+}
+
 test "large whole numbers that are close are told apart" {
   a = Vector.sparse(1 << 40, [(0, 1 << 62), (1, 1)])
   b = Vector.sparse(1 << 40, [(0, 1 << 62), (1, 2)])

@@ -32,6 +32,19 @@ test "the distortion is the same in any unit" {
   expect scaled == plain
 }
 
+fn count_between<T: shrink.Coordinate>(a: List<(Int, T)>, b: List<(Int, T)>) -> Int {
+  examples = [Vector.sparse(1000, a), Vector.sparse(1000, b)]
+  shrink.measure(Mapping(:signs, 1, 1000, 100), examples).distance_count
+}
+
+test "floats count as equal within 1e-12 of their length, and whole numbers only if they are" {
+  expect count_between<F64>([(0, 1.0)], [(0, 1.0), (1, 1e-11)]) == 3
+  expect count_between<F64>([(0, 1.0)], [(0, 1.0), (1, 1e-13)]) == 2
+  expect count_between<F64>([(0, 1e-20)], [(0, 2e-20)]) == 3
+  large = 1_000_000_000_000_000
+  expect count_between<Int>([(0, large)], [(0, large), (1, 1)]) == 3
+}
+
 test "examples of another size are refused" {
   examples = [Vector<Int>.dense([1, 2, 3]), Vector<Int>.dense([1, 2])]
   expect shrink.measure(Mapping(:signs, 1, 3, 2), examples) fails :wrong_size(3, 2)
