@@ -1,5 +1,5 @@
 import shrink { Mapping, Method, Vector }
-import ./cases { Density, whole_numbers }
+import ./cases { Density, floats, whole_numbers }
 import ./model
 
 fn examples_with(size: Size, nonzeros: Size) -> List<Vector<Int>> {
@@ -116,6 +116,29 @@ test "float examples that differ only by rounding don't stop a fit" {
   expect fit.mapping == Mapping(:signs, 42, size, 900)
   expect fit.distortion.distance_count == 5 and fit.distortion.worst().to_fixed(3) == "0.011"
   expect a.distance(b) > 0.0
+}
+
+// The copy's nonzeros move by a fraction of themselves, from a thousandth down to nothing. Either
+// the two count as equal, or they're far enough apart for a sketch to keep their distance.
+test "a float example and a copy of it can be fitted, however close they are" (
+  seed: Int,
+  density: Density,
+  method: Method?,
+  power: i8,
+) {
+  values = [1.0] + floats(399, density, seed).map(value => value.ldexp(-10))
+  original = Vector.dense(values.map(value => value.ldexp(power)))
+  for digits in 3..20 {
+    nudge = 0.5 * F64(10.0).powi(-digits)
+    near = Vector.dense(values.map(value => (value + value * nudge).ldexp(power)))
+    fit = shrink.fit([original, near], seed, 0.5, method: method)
+    is_apart = digits < 12
+    expect fit.distortion.distance_count == if is_apart { 3 } else { 2 }
+    if is_apart {
+      estimate = fit.mapping.project(original).distance(fit.mapping.project(near))
+      expect 0.5 <= estimate / original.distance(near) <= 1.5
+    }
+  }
 }
 
 test "large whole numbers that are close are told apart" {
