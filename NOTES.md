@@ -2,7 +2,6 @@
 
 ## Open questions about the spec
 - **Should dense data get a larger size, so that `risk` holds for it too?** All three methods get the size that's right for random signs, and the Hadamard transform can need more. Take 1,000 copies of a dense vector, each changed in one aligned run of 8 coordinates, and fit ten of them with a tolerance of 0.1, a `vector_count` of 1,000 and a risk of 0.01. Every fit passes, yet 96 of 100 seeds leave some other distance outside the tolerance: about 8 of the 499,500, by up to 16%. On such runs, twice the size missed for 6 seeds, and three times for 1. We kept the size, since the spec only asks for a check on samples. A larger one would triple each dense sketch, and a new fit wouldn't match sketches from an old one.
-- **Should two float examples that differ only by rounding stop a fit?** One such pair, as with 0.1 + 0.2 and 0.3, fails the whole fit, and the error doesn't say which pair it was. We kept that, because no size keeps their distance (rule 5). A fit could instead treat them as equal.
 - **Does a size "save nothing" when it only loses to the sparse form?** A sketch of 2,000 numbers is shorter than a million coordinates, but longer than a list of 50 nonzeros. We refuse only a size that isn't below the number of coordinates, since sparse data would otherwise seldom get a mapping. A fit says whether it also beats the sparse form.
 - **Is the tolerance on distances or on their squares?** We took distances: 0.1 allows 90% to 110%.
 
@@ -11,7 +10,7 @@
 2. A vector gives the same result whether I pass it in sparse or dense form.
 3. Outputs of different mappings are never compared, added or updated together.
 4. I'm never given a mapping that saves nothing. I'm told instead.
-5. A mapping that's chosen for me keeps my examples' distances within my tolerance, and the distortion that I'm shown is the one that it really has.
+5. A mapping that's chosen for me keeps my examples' distances within my tolerance, except between two float examples that count as equal: those whose distance is at most 1e-12 times the length of the longer one. The distortion that I'm shown is the one that it really has on the rest.
 6. Updating a coordinate gives what projecting the changed vector would (up to rounding, for floats), and a refused update changes nothing.
 7. The same seed, sizes and method give the same mapping on every run, so what I stored stays comparable. Every saved mapping and sketch within the limit reads back.
 8. No mapping, however I came by it, has more than 16,777,216 outputs.
@@ -21,9 +20,9 @@
 - NaN and the infinities are refused, in vectors, updates and saved sketches.
 - A sparse vector may list zeros, but may not list an index twice.
 - A tolerance and a risk are above 0 and below 1.
-- A fit needs an example that isn't all zeros. Two equal examples aren't measured against each other.
+- A fit needs an example that isn't all zeros.
 - A `vector_count` below the number of examples counts as that number.
 - A fit always uses the seed that it's given. When it tries a larger size, it chooses the method again, unless one was given.
-- Float examples that differ by less than a projection's rounding make a fit fail, as `:too_distorted`, or as `:saves_nothing` if the size grows that far first.
+- Rounding can still distort two float examples that are just too far apart to count as equal, if they differ in a great many coordinates. They're measured, so the fit may grow or fail.
 - A sketch's length or distance is infinite if the estimate is beyond the largest float, which takes sums or updates.
 - Sketches have no `==` outside the package. Compare their `unscaled()` numbers, or use `distance`.

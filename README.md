@@ -38,7 +38,7 @@ Coordinates are `Int` or `F64`. A *sketch* is a projected vector. Every refusal 
 |-|-|
 | `Vector.dense(values)`, `Vector.sparse(size, entries)` | Checks a vector, given whole or as (index, value) pairs in any order. It has a `length()` and a true `distance(other)` |
 | `shrink.fit(examples, seed, tolerance)` | Returns a `mapping` and its `distortion` on the examples. It also takes `vector_count`, `risk` and `method` |
-| `shrink.measure(mapping, vectors)` | Returns the distortion on other vectors: `lowest_ratio`, `highest_ratio` and `worst()` |
+| `shrink.measure(mapping, vectors)` | Returns the distortion on other vectors: `lowest_ratio`, `highest_ratio`, `distance_count` and `worst()` |
 | `shrink.size_for(tolerance, vector_count)`, `Mapping(method, seed, input_size, output_size)` | Plans a size and makes a mapping, with no examples |
 | `mapping.project(vector)`, `mapping.zero<Int>()` | Makes a sketch |
 | `mapping.update(edit sketch, index, change)` | Adds `change` to one coordinate of the sketch's vector |
@@ -66,6 +66,8 @@ With floats, every coordinate shares a sketch's rounding. An update of 1e17 wipe
 
 **The check** measures the distance between every two examples, and from each to zero, so its time grows with the square of their number. If one misses the tolerance, the size grows by half. After four sizes, the fit fails with `:too_distorted`.
 
+**Two examples that count as equal** aren't measured against each other by `fit` or `measure`, and aren't in `distance_count`. Each is still measured against zero and the other examples. Floats count as equal when their distance is at most 1e-12 times the length of the longer one, as with 0.1 + 0.2 and 0.3. Whole numbers count as equal only when they are. `distance` makes no such allowance.
+
 **A size that saves nothing,** because it isn't below the number of coordinates, fails with `:saves_nothing`. A very sparse vector may still take less room than its sketch does, and `fit.beats_sparse_form()` is then false.
 
 **A mapping has at most 16,777,216 outputs.** A sketch takes 8 bytes for each, which is 128 MiB at the limit, and `fit` and `measure` hold one for each example. Making a larger mapping fails with `:too_many_outputs`, and so does a fit that reaches such a size, unless it also saves nothing. A saved mapping or sketch beyond the limit fails to read, whichever version wrote it. A tenth of the tolerance takes about 100 times the outputs, and `size_for` gives the size even if it's beyond the limit.
@@ -91,7 +93,7 @@ With floats, every coordinate shares a sketch's rounding. An update of 1e17 wipe
 - `scaled()` is each unscaled number times the mapping's `scale()`.
 - No mapping or sketch has more than 16,777,216 outputs. For one that's read from a save, that's checked on every read.
 - Making a mapping fails just when it would have no outputs, save nothing or exceed that limit, and a fitted one is always shorter than the examples.
-- `measure` reports the lowest and the highest ratio of estimated to true distance, over every two examples and each one and zero. It leaves out only distances of 0, and fails only if that's all of them, or an example has another size.
+- `measure` reports the lowest and the highest ratio of estimated to true distance, over every two examples and each one and zero. It leaves out just the distances of 0 and those between floats that count as equal, and fails only if that's all of them, or an example has another size.
 - A fit reports what `measure` gives for its mapping, and none of those distances is off by more than the tolerance. That holds because the fit checks it on every call.
 - A fit gives the first of its four sizes that passes that check, with your seed, and with your method or the one for that size and the mean number of nonzeros. Given a valid tolerance and risk, it fails only if none of the four saves something, is within the limit and passes. It tries no other size, though one might pass.
 - Projecting and updating never panic, so whole numbers never overflow in them. Nor can any other index or sum in the package's own code fail, short of measuring 2^63 distances, and every loop ends.

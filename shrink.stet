@@ -23,10 +23,11 @@ pub type Fit = fitting.Fit
 pub const default_risk = 0.01
 
 // Chooses a mapping that keeps the distances among the examples, and their lengths, within
-// `tolerance`: 0.1 allows 90% to 110%. If the examples are a sample, give `vector_count`, the
-// number of vectors that you'll compare in all. The method follows how sparse they are, unless you
-// give one. Only with `:signs` does `risk` bound the chance that those other vectors miss the
-// tolerance. The method for dense data can miss far more often, as README.md shows.
+// `tolerance`: 0.1 allows 90% to 110%. It leaves out the pairs that `measure` does. If the examples
+// are a sample, give `vector_count`, the number of vectors that you'll compare in all. The method
+// follows how sparse they are, unless you give one. Only with `:signs` does `risk` bound the chance
+// that those other vectors miss the tolerance. The method for dense data can miss far more often,
+// as README.md shows.
 pub fn fit<T: Coordinate>(
   examples: [Vector<T>],
   seed: Int,
@@ -75,6 +76,8 @@ pub fn size_for(tolerance: F64, vector_count: Size, risk: F64 = default_risk) ->
 }
 
 // Measures how a mapping distorts the distance between every two examples, and from each to zero.
+// It leaves out two that count as equal, which floats do if their distance is at most 1e-12 times
+// the length of the longer one.
 pub fn measure<T: Coordinate>(mapping: Mapping, examples: [Vector<T>]) -> Distortion fails Problem {
   distortion.measure(mapping, examples)
 }

@@ -30,6 +30,16 @@ pub spec fn true_distance<T: Coordinate>(examples: [Vector<T>], a: Int, b: Int) 
   examples[a].distance(examples[b]) catch _ { 0.0 }
 }
 
+// Whether that distance is measured. It isn't if it's 0, or if it's between two float examples and
+// is at most 1e-12 times the length of the longer one.
+pub spec fn is_measured<T: Coordinate>(examples: [Vector<T>], a: Int, b: Int) -> Bool {
+  require 0 <= b <= a < examples.size
+
+  distance = true_distance(examples, a, b)
+  if T.is_whole or a == b { return distance != 0.0 }
+  distance != 0.0 and not (distance * 1e12 <= max(examples[a].length(), examples[b].length()))
+}
+
 // The estimate of that distance that a user would get from their sketches, divided by it.
 pub spec fn ratio_of<T: Coordinate>(
   mapping: Mapping,
@@ -55,18 +65,18 @@ pub spec fn Distortion.covers(self, ratio: F64) -> Bool {
     and (ratio <= @highest_ratio or @highest_ratio.is_nan())
 }
 
-// Whether one of the distances among the examples and zero has this ratio.
+// Whether one of the measured distances among the examples and zero has this ratio.
 pub spec fn has_ratio<T: Coordinate>(mapping: Mapping, examples: [Vector<T>], ratio: F64) -> Bool {
   any a in 0..examples.size {
     any b in 0..=a {
-      true_distance(examples, a, b) != 0.0 and is_same(ratio_of(mapping, examples, a, b), ratio)
+      is_measured(examples, a, b) and is_same(ratio_of(mapping, examples, a, b), ratio)
     }
   }
 }
 
 pub spec fn is_same(a: F64, b: F64) -> Bool { a == b or (a.is_nan() and b.is_nan()) }
 
-// Whether no distance among the examples and zero is off by more than the tolerance.
+// Whether no measured distance among the examples and zero is off by more than the tolerance.
 pub spec fn keeps_distances<T: Coordinate>(
   mapping: Mapping,
   examples: [Vector<T>],
@@ -74,30 +84,31 @@ pub spec fn keeps_distances<T: Coordinate>(
 ) -> Bool {
   every a in 0..examples.size {
     every b in 0..=a {
-      true_distance(examples, a, b) == 0.0
+      not is_measured(examples, a, b)
         or (1.0 - ratio_of(mapping, examples, a, b) <= tolerance
           and ratio_of(mapping, examples, a, b) - 1.0 <= tolerance)
     }
   }
 }
 
-// Whether the examples all have this size, and there's a distance among them and zero that isn't 0.
+// Whether the examples all have this size, and a distance among them and zero is measured.
 pub spec fn can_measure<T: Coordinate>(examples: [Vector<T>], size: Int) -> Bool {
   (every example in examples { example.size == size }) and any a in 0..examples.size {
-    any b in 0..=a { true_distance(examples, a, b) != 0.0 }
+    any b in 0..=a { is_measured(examples, a, b) }
   }
 }
 
 // Measures the distance between every two examples, and from each one to zero, so the time grows
-// with the square of their number.
+// with the square of their number. Two examples that count as equal aren't measured against each
+// other.
 pub fn measure<T: Coordinate>(mapping: Mapping, examples: [Vector<T>]) -> Distortion fails Problem {
   claim succeeds == can_measure(examples, mapping.input_size)
 
-  // No distance is distorted more than the result says.
+  // No measured distance is distorted more than the result says.
   claim if succeeds {
     every a in 0..examples.size {
       every b in 0..=a {
-        true_distance(examples, a, b) == 0.0 or result.covers(ratio_of(mapping, examples, a, b))
+        not is_measured(examples, a, b) or result.covers(ratio_of(mapping, examples, a, b))
       }
     }
   }
@@ -109,6 +120,7 @@ pub fn measure<T: Coordinate>(mapping: Mapping, examples: [Vector<T>]) -> Distor
   }
 
   sketches = examples.map(example => mapping.project(example))
+  lengths = examples.map(example => example.length())
   var seen = Distortion { lowest_ratio: F64.infinity(), highest_ratio: 0.0, distance_count: 0 }
 
   for at, example in examples {
@@ -120,16 +132,24 @@ pub fn measure<T: Coordinate>(mapping: Mapping, examples: [Vector<T>]) -> Distor
       (estimate, distance) =
         (sketches[at].distance(sketches[other]), example.distance(examples[other]))
       prove identical(estimate / distance, ratio_of(mapping, examples, at, other))
-      seen.record(estimate, distance)
+      is_close = is_only_rounding<T>(distance, max(lengths[at], lengths[other]))
+      prove is_measured(examples, at, other) == (distance != 0.0 and not is_close)
+      if not is_close { seen.record(estimate, distance) }
     }
 
-    (estimate, length) = (sketches[at].length(), example.length())
+    (estimate, length) = (sketches[at].length(), lengths[at])
     prove identical(estimate / length, ratio_of(mapping, examples, at, at))
     seen.record(estimate, length)
   }
 
   if seen.distance_count == 0 { fail :nothing_to_measure }
   seen
+}
+
+// A sketch of floats is rounded in proportion to its vector's length, so no size would keep a
+// distance that's far smaller. Multiplying the length by 1e-12 instead could underflow.
+fn is_only_rounding<T: Coordinate>(distance: F64, longer_length: F64) -> Bool {
+  not T.is_whole and distance * 1e12 <= longer_length
 }
 
 fn Distortion.record(edit self, estimate: F64, distance: F64) {

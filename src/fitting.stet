@@ -13,8 +13,8 @@ pub data Fit { mapping: Mapping, distortion: Distortion, mean_nonzeros: F64 }
 // numbers for each nonzero. If it doesn't, the mapping only gives you a short, fixed size.
 pub fn Fit.beats_sparse_form(self) -> Bool { F64(@mapping.output_size) < 2.0 * @mean_nonzeros }
 
-// Bad luck seldom outlasts one larger size. Rounding does, when examples differ only in their last
-// bits, and then growing without end would only fill the memory.
+// Bad luck seldom outlasts one larger size. Rounding can, when floats are only just too far apart
+// to count as equal, and then growing further would only fill the memory.
 const attempt_count = 4
 
 pub data Request { seed: Int, tolerance: F64, vector_count: Size, risk: F64, method: Method? }

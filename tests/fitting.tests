@@ -102,10 +102,11 @@ test "a size that saves nothing is reported" {
   expect shrink.fit(examples_with(1 << 56, 5), 1, 1e-300) fails :saves_nothing(_, _)
 }
 
-test "examples that differ by less than rounding does are reported" {
+test "examples that differ by less than a sketch's rounding count as equal" {
   a = Vector.sparse(1 << 40, [(0, 1e20), (1, 1.0)])
   b = Vector.sparse(1 << 40, [(0, 1e20), (1, 2.0)])
-  expect shrink.fit([a, b], 1, 0.3) fails :too_distorted(worst) and worst == 1.0
+  distortion = shrink.fit([a, b], 1, 0.3).distortion
+  expect distortion.distance_count == 2 and distortion.worst() < 1e-9
 }
 
 test "float examples that differ only by rounding don't stop a fit" {

@@ -12,14 +12,12 @@ spec fn Distortion.has_recorded<T: Coordinate>(
 ) -> Bool {
   @distance_count >= 0
     and (@distance_count > 0) == (any a in 0..examples.size {
-      any b in 0..=a {
-        is_before(a, b, at, other) and true_distance(examples, a, b) != 0.0
-      }
+      any b in 0..=a { is_before(a, b, at, other) and is_measured(examples, a, b) }
     })
     and (every a in 0..examples.size {
       every b in 0..=a {
         if is_before(a, b, at, other) {
-          true_distance(examples, a, b) == 0.0 or @covers(ratio_of(mapping, examples, a, b))
+          not is_measured(examples, a, b) or @covers(ratio_of(mapping, examples, a, b))
         }
       }
     })
