@@ -61,3 +61,30 @@ test "signs and hashing keep to the risk over all the distances among many vecto
   )
   expect distortions.count(worst => worst > 0.2) <= 1
 }
+
+// slow/pictures.stet does this with a larger picture, a thousand versions and a tolerance of 0.1.
+test "a fit to versions of a picture keeps to the risk on its other versions" {
+  set_time_limit(120s)
+  (rows, columns) = each((1, 8), (8, 1), (4, 4))
+  patches = List.filled_by(
+    256,
+    n => List.filled_by(
+      rows * columns,
+      at => ((8 * (n / 16) + at / columns) * 128 + 8 * (n % 16) + at % columns, 1),
+    ),
+  )
+  examples = patches[..2].map(patch => {
+    var pixels = List.filled_by(128 * 128, index => index % 251 + 1)
+    for (index, change) in patch { pixels[index] += change }
+    Vector.dense(pixels)
+  })
+
+  // The picture cancels in each distance, so the patches are measured alone.
+  differences = patches.map(patch => Vector.sparse(128 * 128, patch))
+  distortions = List.filled_by(25, seed => {
+    mapping = shrink.fit(examples, seed, 0.2, vector_count: patches.size).mapping
+    shrink.measure(mapping, differences).worst()
+  })
+
+  expect distortions.count(worst => worst > 0.2) == 0
+}
