@@ -88,3 +88,40 @@ test "a fit to versions of a picture keeps to the risk on its other versions" {
 
   expect distortions.count(worst => worst > 0.2) == 0
 }
+
+type Side = Int where 1 <= it <= 8
+type Power = Int where 0 <= it <= 11
+
+// Some of the pixels in a box, anywhere in a picture of any width.
+data Patch { rows: Side, columns: Side, holes: u64, width_power: Power, margin: u8, corner: u16 }
+
+fn Patch.entries(self) -> List<(Int, Int)> {
+  width = (8 << @width_power) + Int(@margin)
+  List.filled_by(
+    @rows * @columns,
+    at => (
+      Int(@corner) + at / @columns * width + at % @columns,
+      Int(at == 0 or (@holes >> at) & 1 == 0),
+    ),
+  )
+}
+
+// A miss is too rare to look for in each drawn case, but its cause isn't. An estimate is the mean
+// of the outputs' squares, so it's unsteady if a few outputs hold most of the length. The mean
+// fourth power shows that. With random signs it's at most 3 times the squared mean square, give or
+// take 0.1 at this size.
+test "the mapping for dense data spreads any small patch over its outputs as random signs do" (
+  patch: Patch,
+  first_seed: Int,
+) {
+  dense = Vector.dense(List.filled(4000, 1))
+  method = shrink.fit([dense], 1, 0.1, vector_count: 1000).mapping.method
+  vector = Vector.sparse(1 << 18, patch.entries())
+  fourth_powers = List.filled_by(24, n => {
+    sketch = Mapping(method, first_seed ^ n, 1 << 18, 2338).project(vector)
+    squares = sketch.unscaled().map(value => F64(value * value))
+    2338.0 * squares.sum(square => square * square) / squares.sum().powi(2)
+  })
+
+  expect fourth_powers.count(power => power > 3.75) <= 1
+}
