@@ -1,9 +1,7 @@
 # Notes
 
 ## Open questions about the spec
-- **Should dense data get a larger size, so that `risk` holds for it too?** All three methods get the size that's right for random signs, and the Hadamard transform can need more. Take 1,000 copies of a dense vector, each changed in one aligned run of 8 coordinates, and fit ten of them with a tolerance of 0.1, a `vector_count` of 1,000 and a risk of 0.01. Every fit passes, yet 96 of 100 seeds leave some other distance outside the tolerance: about 8 of the 499,500, by up to 16%. On such runs, twice the size missed for 6 seeds, and three times for 1. We kept the size, since the spec only asks for a check on samples. A larger one would triple each dense sketch, and a new fit wouldn't match sketches from an old one.
-- **Does a size "save nothing" when it only loses to the sparse form?** A sketch of 2,000 numbers is shorter than a million coordinates, but longer than a list of 50 nonzeros. We refuse only a size that isn't below the number of coordinates, since sparse data would otherwise seldom get a mapping. A fit says whether it also beats the sparse form.
-- **Is the tolerance on distances or on their squares?** We took distances: 0.1 allows 90% to 110%.
+None.
 
 ## Rules that must always hold
 1. For whole numbers, the unscaled projection of a sum is exactly the sum of the projections. A number that doesn't fit is refused, and never wraps.
@@ -14,6 +12,7 @@
 6. Updating a coordinate gives what projecting the changed vector would (up to rounding, for floats), and a refused update changes nothing.
 7. The same seed, sizes and method give the same mapping on every run, so what I stored stays comparable. Every saved mapping and sketch within the limit reads back.
 8. No mapping, however I came by it, has more than 16,777,216 outputs.
+9. A fit that chooses the method for dense data keeps to my risk, at the planned size, on vectors that differ in a small patch of any shape and place.
 
 ## Other rules that a user would notice
 - The magnitudes of a vector's coordinates may add up to at most 2^63 - 1 for Ints, or 1e307 for floats. Beyond that it's refused as `:too_large`, even if its projection would happen to fit. One update's change has the same limit.

@@ -54,7 +54,14 @@ With floats, every coordinate shares a sketch's rounding. An update of 1e17 wipe
 
 **The size** comes from Achlioptas's bound. With random signs, all the distances among `vector_count` vectors are within the tolerance, except for the fraction `risk` of seeds, which is 0.01 by default. If you leave out `vector_count`, the size only allows for the examples.
 
-**The other two methods use the same size, and can miss more often than `risk`** on vectors that weren't among the examples. That matters most for dense vectors that differ in only a few neighboring coordinates, such as versions of one picture. Among 1,000 of those, `:hadamard` left a few distances off by up to 16% at a tolerance of 10%, for nearly every seed. If every distance counts, pass `method: :signs`, or `:hashing`, which is faster and kept to the risk on those vectors.
+**Every method gets that size, but the risk is a theorem only for `:signs`.** A fit checks its examples, so this is about your other vectors.
+
+| Method | The risk is |
+|-|-|
+| `:signs` | A theorem, for any vectors, if the seed's bits are taken as random |
+| `:shuffled_hadamard` | Only measured. Among 1,000 versions of a picture that each differ in a small patch, no seed of 100 missed a tolerance of 10%, for patches of 1 by 8, 8 by 1 or 4 by 4 |
+| `:hashing` | Only measured, and kept on 100 vectors with short runs of nonzeros. By calculation it's missed for a million vectors with one nonzero each, where 3% of seeds would miss a tolerance of 10% at a risk of 1% |
+| `:hadamard` | Known to be missed. On those pictures, up to 92 seeds of 100 missed, by up to 19% |
 
 **The method** follows the examples' mean number of nonzeros. These times are for a million coordinates and 2,338 outputs, on one core.
 
@@ -62,7 +69,10 @@ With floats, every coordinate shares a sketch's rounding. An update of 1e17 wipe
 |-|-|-|-|
 | `:signs` | Up to 32 nonzeros | 0.4 µs for each nonzero | 1 to 3 µs |
 | `:hashing` | Fewer nonzeros than coordinates / √outputs, which here is 2% | 0.12 µs for each nonzero | 0.3 µs |
-| `:hadamard` | Anything denser | 2 ms | 5 to 7 µs |
+| `:shuffled_hadamard` | Anything denser | 2 to 3 ms | 4 to 7 µs |
+| `:hadamard` | Nothing, unless you ask for it | 2 ms | 4 to 7 µs |
+
+`:shuffled_hadamard` is the same fast Hadamard transform, after the coordinates are put in a random order, a block at a time.
 
 **The check** measures the distance between every two examples, and from each to zero, so its time grows with the square of their number. If one misses the tolerance, the size grows by half. After four sizes, the fit fails with `:too_distorted`.
 
@@ -70,15 +80,24 @@ With floats, every coordinate shares a sketch's rounding. An update of 1e17 wipe
 
 **A size that saves nothing,** because it isn't below the number of coordinates, fails with `:saves_nothing`. A very sparse vector may still take less room than its sketch does, and `fit.beats_sparse_form()` is then false.
 
-**A mapping has at most 16,777,216 outputs.** A sketch takes 8 bytes for each, which is 128 MiB at the limit, and `fit` and `measure` hold one for each example. Making a larger mapping fails with `:too_many_outputs`, and so does a fit that reaches such a size, unless it also saves nothing. A saved mapping or sketch beyond the limit fails to read, whichever version wrote it. A tenth of the tolerance takes about 100 times the outputs, and `size_for` gives the size even if it's beyond the limit.
+**A mapping has at most 16,777,216 outputs.** A sketch takes 8 bytes for each, which is 128 MiB at the limit, and `fit` and `measure` hold one for each example. While it runs, a projection there needs 1,152 MiB more with `:shuffled_hadamard`, and 640 MiB more with `:hadamard`. Making a larger mapping fails with `:too_many_outputs`, and so does a fit that reaches such a size, unless it also saves nothing. A saved mapping or sketch beyond the limit fails to read, whichever version wrote it. A tenth of the tolerance takes about 100 times the outputs, and `size_for` gives the size even if it's beyond the limit.
+
+## Sketches from an older fit
+
+A fit used to choose `:hadamard` for dense data, so the same call now gives another mapping, whose sketches refuse to be compared with your old ones. Fits that chose `:signs` or `:hashing` still do.
+
+`:hadamard` gives the numbers that it always has. To go on using its sketches, project new vectors with the mapping that you saved, or with `old_sketch.mapping()`, and don't fit again. If you kept only the numbers, `Mapping(:hadamard, seed, input_size, output_size)` is the same mapping. So is a fit with the old arguments and `method: :hadamard`, but check its `output_size`, which can differ if the old fit had to grow.
+
+That mapping still misses the risk. A sketch can't be converted, so to be rid of that, fit again and project the original vectors.
 
 ## What's proved
 
-**For whole numbers,** with all three methods:
+**For whole numbers,** with all four methods:
 - A vector is accepted just when its magnitudes add up to at most 2^63 - 1, and any indexes are in range and distinct. A mapping projects every vector of its size.
 - The unscaled projection of a sum equals the sum of the projections, exactly.
 - The sparse and dense forms of a vector are accepted alike, and have the same projection.
 - That projection is the vector times a matrix that's defined apart from the code, by the method, the seed and the sizes alone.
+- The shuffle of `:shuffled_hadamard` sends no two coordinates to one place.
 - An update gives the projection of the changed vector. Given the mapping's own sketch and an index in range, it's refused just when an output wouldn't fit, or the change is -2^63.
 - Adding or subtracting two sketches of one mapping is exact, and is refused only if a number wouldn't fit.
 
@@ -104,11 +123,11 @@ With floats, every coordinate shares a sketch's rounding. An update of 1e17 wipe
 
 ## What's only tested
 
-- That the matrices agree with a slow model, and keep one vector's length over hundreds of seeds. Signs and hashing are also tried on all the distances among 100 vectors. The size formula, the choice of method and `scale()` are only tested too.
+- That the matrices agree with a slow model, and keep one vector's length over hundreds of seeds. All but `:hadamard` are also tried on all the distances among 100 vectors, and the method for dense data on patches of drawn shapes and places. slow/pictures.stet has the 1,000 versions of a picture, and takes five minutes: `stet build slow/pictures.stet -o tmp/pictures && tmp/pictures`. The size formula, the choice of method and `scale()` are only tested too.
 - That `length()` and `distance()` are the Euclidean ones, for vectors and sketches, and that only equal vectors are at a distance of 0.
 - `distance_count`, the `mean_nonzeros` that a fit reports, and `beats_sparse_form()`.
 - What projecting and updating floats gives: that it's finite, and that the two forms give the same bits. Their sums and updates are only right up to rounding.
 - Which floats are accepted in the other cases: sparse entries that are out of order, and updates above 1e50.
 - Most of the reasons that refusals give, and that sketches have no `==`.
-- That a seed gives the numbers that it did in the first version, and that what's saved, then or now, reads back.
+- That a seed gives the numbers that it always has, and that what's saved, then or now, reads back.
 - A million coordinates, in test/million.stet, sketches at the limit on outputs, in test/largest.stet, and the example above in a new project, in test/user.sh.

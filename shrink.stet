@@ -25,9 +25,9 @@ pub const default_risk = 0.01
 // Chooses a mapping that keeps the distances among the examples, and their lengths, within
 // `tolerance`: 0.1 allows 90% to 110%. It leaves out the pairs that `measure` does. If the examples
 // are a sample, give `vector_count`, the number of vectors that you'll compare in all. The method
-// follows how sparse they are, unless you give one. Only with `:signs` does `risk` bound the chance
-// that those other vectors miss the tolerance. The method for dense data can miss far more often,
-// as README.md shows.
+// follows how sparse they are, unless you give one. `risk` is the chance that those other vectors
+// miss the tolerance. That's a theorem for `:signs`, and `:hadamard` can miss far more often.
+// README.md says what's known of each method.
 pub fn fit<T: Coordinate>(
   examples: [Vector<T>],
   seed: Int,

@@ -11,8 +11,8 @@ test "the demo shows each method, an update and two refusals" {
       but the sparse form takes less room
     Documents: hashing to 2338 numbers, off by at most 4.0%
       a new distance of 54.7 is estimated as 55.0
-    Histograms: hadamard to 2338 numbers, off by at most 3.2%
-      a new distance of 631.7 is estimated as 630.1
+    Histograms: shuffled_hadamard to 2338 numbers, off by at most 3.5%
+      a new distance of 631.7 is estimated as 626.0
     After three updates, a length of 5 is estimated as 5.1
     With another seed: outputs of different mappings can't be used together
     Short vectors: 673 outputs would save nothing on vectors of 5 coordinates

@@ -6,6 +6,11 @@
 // means that the input can be transformed a block at a time, since the low bits of `r` pick an item
 // of the transformed block, and the high bits only decide its sign. A block fits in the cache, and
 // one that's all zeros is skipped.
+//
+// The catch is that four columns whose numbers XOR to 0 have signs that depend on each other, and
+// neighbors in a picture are full of such fours. Their sketch can have most of its length in a few
+// outputs, which makes an estimate unsteady. Shuffling each block first makes such a four about as
+// rare among neighbors as among columns that are drawn at random.
 
 part proofs/hadamard
 
@@ -13,6 +18,7 @@ import ./coordinate {
   Coordinate, are_far_from_overflow, fits, has_negation, has_room, magnitude, sign, signed,
 }
 import ./draw
+import ./shuffle { Shuffle, order_keeps_sum }
 import ./vector { Vector, total_fits }
 
 // The two streams that the matrix is made from.
@@ -89,6 +95,7 @@ internal simd fn can_add_column<T: Coordinate>(out: [T], key: u64, column: Size,
 // One output of the matrix times the first `count` coordinates of a vector.
 internal spec fn product<T: Coordinate>(
   key: u64,
+  shuffle: Shuffle?,
   vector: Vector<T>,
   row: Size,
   count: Size,
@@ -96,29 +103,38 @@ internal spec fn product<T: Coordinate>(
   claim result.abs() <= vector.total(count)
 
   if count == 0 { return 0 }
-  product(key, vector, row, count - 1) + entry(key, row, count - 1) * vector.at(count - 1)
+  column = if shuffle is some(order) { order.place_of(count - 1) } else { count - 1 }
+  product(key, shuffle, vector, row, count - 1) + entry(key, row, column) * vector.at(count - 1)
 }
 
-// Adds the matrix times a vector to `out`.
-internal fn add_product<T: Coordinate>(edit out: [T], key: u64, vector: Vector<T>) {
+// Adds the matrix times a vector to `out`, with the vector in the order of `shuffle` if there's
+// one.
+internal fn add_product<T: Coordinate>(
+  edit out: [T],
+  key: u64,
+  shuffle: Shuffle?,
+  vector: Vector<T>,
+) {
+  proved require if shuffle is some(order) { order.block_size == block_size(out.size) }
   proved require every total in out { total.whole() == 0 }
   claim never panics
   claim terminates
   claim if T.is_whole {
     every row in 0..out.size {
-      out[row].whole() == (old out)[row].whole() + product(key, vector, row, vector.size)
+      out[row].whole() == (old out)[row].whole() + product(key, shuffle, vector, row, vector.size)
     }
   }
 
   row_words = List.filled_by(out.size, row => draw.word(Keys(key).rows, row))
   var block = List<T>.filled(block_size(out.size), 0), next = vector.zeros_from(0)
+  var spare = List<T>.filled(shuffle?.block_size else 0, 0)
   spec var done: Size = 0
   while next < vector.size {
     invariant done <= next and every index in done..next { vector.at(index) == 0 }
     invariant done == vector.size or is_aligned(done, block.size)
     invariant if T.is_whole {
       every row in 0..out.size {
-        out[row].whole() == (old out)[row].whole() + product(key, vector, row, done)
+        out[row].whole() == (old out)[row].whole() + product(key, shuffle, vector, row, done)
       }
     }
 
@@ -126,14 +142,15 @@ internal fn add_product<T: Coordinate>(edit out: [T], key: u64, vector: Vector<T
 
     start = next - (next & (block.size - 1))
     prove done <= start and is_aligned(start, block.size)
-    add_block(edit out, key, row_words, vector, start, edit block)
+    add_block(edit out, key, shuffle, row_words, vector, start, edit block, edit spare)
     end = min(start + block.size, vector.size)
 
     // The zeros that pad the last block add nothing.
     prove every row in 0..out.size {
-      product(key, vector, row, end) == product(key, vector, row, start + block.size)
+      product(key, shuffle, vector, row, end)
+        == product(key, shuffle, vector, row, start + block.size)
     } by {
-      zeros_add_nothing(key, vector, row, end, start + block.size)
+      zeros_add_nothing(key, shuffle, vector, row, end, start + block.size)
     }
 
     spec done = end
@@ -141,22 +158,25 @@ internal fn add_product<T: Coordinate>(edit out: [T], key: u64, vector: Vector<T
   }
 }
 
-// Adds the share of the block of coordinates that begins at `start`, using `block` as scratch
-// space.
+// Adds the share of the block of coordinates that begins at `start`, using `block` and `spare`
+// as scratch space.
 fn add_block<T: Coordinate>(
   edit out: [T],
   key: u64,
+  shuffle: Shuffle?,
   row_words: [u64],
   vector: Vector<T>,
   start: Size,
   edit block: [T],
+  edit spare: [T],
 ) {
+  proved require if shuffle is some(order) { block.size == spare.size == order.block_size }
   proved require block.size >= 64
     and is_aligned(start, block.size)
     and start + block.size <= 1 << 56
     and start <= vector.size
   proved require if T.is_whole {
-    every row, total in out { total.whole() == product(key, vector, row, start) }
+    every row, total in out { total.whole() == product(key, shuffle, vector, row, start) }
   }
 
   proved require row_words.size == out.size
@@ -165,15 +185,22 @@ fn add_block<T: Coordinate>(
   claim if T.is_whole {
     every row in 0..out.size {
       out[row].whole() - (old out)[row].whole()
-        == product(key, vector, row, start + block.size) - product(key, vector, row, start)
+        == product(key, shuffle, vector, row, start + block.size)
+          - product(key, shuffle, vector, row, start)
     }
   }
 
-  vector.copy_block(start, edit block)
-  proof block_fits(vector, start, block)
+  if shuffle is some(order) {
+    vector.copy_block(start, edit spare)
+    order.apply(edit block, spare, start)
+  } else {
+    vector.copy_block(start, edit block)
+  }
+
+  proof block_fits(vector, shuffle, start, block)
   flip_signs(edit block, Keys(key).signs, start)
   spec flipped = block
-  proof block_fits(vector, start, flipped)
+  proof block_fits(vector, shuffle, start, flipped)
   transform(edit block)
 
   prove every row in 0..out.size {
@@ -194,8 +221,8 @@ fn add_block<T: Coordinate>(
 
   prove every row in 0..out.size {
     if T.is_whole {
-      product(key, vector, row, start + block.size)
-        == product(key, vector, row, start)
+      product(key, shuffle, vector, row, start + block.size)
+        == product(key, shuffle, vector, row, start)
           + sign(is_minus_one(row_words[row], start)) * walsh_sum(
             flipped,
             row_words[row],
@@ -204,7 +231,13 @@ fn add_block<T: Coordinate>(
           )
     }
   } by {
-    block_share(key, vector, row, start, flipped, block.size)
+    if shuffle is some(order) {
+      shuffled_share(key, order, vector, row, start, flipped, block.size)
+      order_keeps_sum(order, start, walsh_terms(flipped, row_words[row]), block.size)
+      terms_add_up(flipped, row_words[row], block.size)
+    } else {
+      block_share(key, vector, row, start, flipped, block.size)
+    }
   }
 
   proof total_fits(vector, start + block.size)

@@ -11,11 +11,14 @@ import ./draw
 import ./hadamard
 import ./hashing
 import ./problem { Problem }
+import ./shuffle { Shuffle, shuffle_of }
 import ./signs
 import ./sketch { Sketch }
 import ./vector { Vector, total_fits }
 
-pub type Method = signs | hashing | hadamard
+// `:hadamard` can miss the risk by far on dense data, so a fit only uses it if it's asked to. It's
+// kept for the sketches that were made with it.
+pub type Method = signs | hashing | hadamard | shuffled_hadamard
 
 // A sketch of this size takes 128 MiB. Without a limit, a tiny tolerance or a damaged save could
 // ask for more memory than there is, which would end the caller's program.
@@ -57,6 +60,7 @@ pub fn Mapping.new(method: Method, seed: Int, input_size: Size, output_size: Int
 
 // The entry of the matrix that a coordinate is multiplied by, for one output.
 pub spec fn Mapping.entry(self, row: Size, column: Size) -> Int {
+  require column < 1 << 56
   claim -1 <= result <= 1
 
   key = draw.nth_word(u64.wrap(@seed), 0)
@@ -64,6 +68,7 @@ pub spec fn Mapping.entry(self, row: Size, column: Size) -> Int {
     :signs => signs.entry(key, row, column)
     :hashing => hashing.entry(key, @output_size, row, column)
     :hadamard => hadamard.entry(key, row, column)
+    :shuffled_hadamard => hadamard.entry(key, row, shuffle_of(key, @output_size).place_of(column))
   }
 }
 
@@ -79,7 +84,7 @@ pub spec fn Mapping.product<T: Coordinate>(self, vector: Vector<T>, row: Size, c
 // squared distance by this.
 internal fn Mapping.column_weight(self) -> Size {
   match @method {
-    :signs | :hadamard => @output_size
+    :signs | :hadamard | :shuffled_hadamard => @output_size
     :hashing => hashing.band_count(@output_size)
   }
 }
@@ -100,9 +105,11 @@ pub fn Mapping.project<T: Coordinate>(self, vector: Vector<T>) -> Sketch<T> fail
   if vector.size != @input_size { fail :wrong_size(@input_size, vector.size) }
 
   var values = List<T>.filled(@output_size, 0)
+  key = draw.key_of_seed(@seed)
   match @method {
     :signs | :hashing => @add_columns(edit values, vector)
-    :hadamard => hadamard.add_product(edit values, draw.key_of_seed(@seed), vector)
+    :hadamard => hadamard.add_product(edit values, key, none, vector)
+    :shuffled_hadamard => hadamard.add_product(edit values, key, Shuffle(key, @output_size), vector)
   }
 
   Sketch { made_by: self, values }
@@ -184,6 +191,7 @@ fn Mapping.add_columns<T: Coordinate>(self, edit out: [T], vector: Vector<T>) {
 
 fn Mapping.add_column<T: Coordinate>(self, edit out: [T], column: Size, value: T) {
   require out.size == @output_size
+  proved require column < @input_size
   proved require has_negation(value)
     and if T.is_whole {
       every row, total in out { fits(total.whole() + @entry(row, column) * value.whole()) }
@@ -201,12 +209,14 @@ fn Mapping.add_column<T: Coordinate>(self, edit out: [T], column: Size, value: T
     :signs => signs.add_column(edit out, key, column, value)
     :hashing => hashing.add_column(edit out, key, column, value)
     :hadamard => hadamard.add_column(edit out, key, column, value)
+    :shuffled_hadamard =>
+      hadamard.add_column(edit out, key, Shuffle(key, @output_size).place(column), value)
   }
 }
 
 fn Mapping.can_add_column<T: Coordinate>(self, out: [T], column: Size, value: T) -> Bool {
   require out.size == @output_size
-  proved require has_negation(value)
+  proved require column < @input_size and has_negation(value)
   claim if T.is_whole {
     result == every row, total in out { fits(total.whole() + @entry(row, column) * value.whole()) }
   } else if are_far_from_overflow(out, value) {
@@ -218,5 +228,7 @@ fn Mapping.can_add_column<T: Coordinate>(self, out: [T], column: Size, value: T)
     :signs => signs.can_add_column(out, key, column, value)
     :hashing => hashing.can_add_column(out, key, column, value)
     :hadamard => hadamard.can_add_column(out, key, column, value)
+    :shuffled_hadamard =>
+      hadamard.can_add_column(out, key, Shuffle(key, @output_size).place(column), value)
   }
 }

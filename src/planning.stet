@@ -32,5 +32,5 @@ const few_nonzeros = 32.0
 internal fn method_for(mean_nonzeros: F64, input_size: Size, output_size: Size) -> Method {
   if mean_nonzeros <= few_nonzeros { return :signs }
   hashing_steps = mean_nonzeros * F64(hashing.band_count(output_size))
-  if hashing_steps < F64(input_size) { :hashing } else { :hadamard }
+  if hashing_steps < F64(input_size) { :hashing } else { :shuffled_hadamard }
 }

@@ -31,6 +31,6 @@ test method_for {
   32.0, 1_000_000, 2500        => :signs
   32.5, 1_000_000, 2500        => :hashing
   19_999.0, 1_000_000, 2500    => :hashing
-  20_000.0, 1_000_000, 2500    => :hadamard
-  1_000_000.0, 1_000_000, 2500 => :hadamard
+  20_000.0, 1_000_000, 2500    => :shuffled_hadamard
+  1_000_000.0, 1_000_000, 2500 => :shuffled_hadamard
 }

@@ -60,5 +60,5 @@ fn try_density(draws: Size, method: Method) {
 fn main() {
   try_density(20, :signs)
   try_density(5000, :hashing)
-  try_density(2_000_000, :hadamard)
+  try_density(2_000_000, :shuffled_hadamard)
 }

@@ -13,7 +13,8 @@ fn examples_with(size: Size, nonzeros: Size) -> List<Vector<Int>> {
 }
 
 test "the method follows how sparse the examples are" {
-  (nonzeros, method) = each((5, Method.signs), (100, Method.hashing), (5000, Method.hadamard))
+  (nonzeros, method) =
+    each((5, Method.signs), (100, Method.hashing), (5000, Method.shuffled_hadamard))
   fit = shrink.fit(examples_with(10_000, nonzeros), seed: 1, tolerance: 0.2)
   expect fit.mapping.method == method and fit.mean_nonzeros == F64(nonzeros)
   expect fit.mapping.output_size == shrink.size_for(0.2, 4) and fit.mapping.seed == 1
@@ -26,7 +27,7 @@ test "the method follows the mean number of nonzeros, in any order" {
   (counts, mean, method) = each(
     ([2, 90, 4], 32.0, Method.signs),
     ([2, 90, 5], 97.0 / 3.0, Method.hashing),
-    ([2, 3000, 1], 1001.0, Method.hadamard),
+    ([2, 3000, 1], 1001.0, Method.shuffled_hadamard),
     ([0, 1200, 0], 400.0, Method.hashing),
     ([40, 1, 40], 27.0, Method.signs),
   )
@@ -40,12 +41,12 @@ test "the method follows the mean number of nonzeros, in any order" {
 test "a fit gives the first size that's within the tolerance, with its method and the same seed" {
   set_time_limit(120s)
   expect shrink.size_for(0.1, 1, risk: 0.999) == 89
-  given = each(none, some(Method.signs), some(Method.hashing))
+  given = each(none, some(Method.signs), some(Method.hashing), some(Method.hadamard))
   plans: List<(Int, Method)> = [
     (89, :hashing),
-    (134, :hadamard),
-    (201, :hadamard),
-    (302, :hadamard),
+    (134, :shuffled_hadamard),
+    (201, :shuffled_hadamard),
+    (302, :shuffled_hadamard),
   ]
   points = [List.filled_by(1000, index => if index % 10 == 0 { 1 + index % 7 } else { 0 })]
   var grown_count = 0

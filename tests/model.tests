@@ -19,12 +19,48 @@ pub fn column(mapping: Mapping, index: Int) -> List<Int> {
   match mapping.method {
     :signs => List.filled_by(mapping.output_size, row => random_sign(splitmix(key, index), row))
     :hashing => hashed_column(splitmix(key, index), mapping.output_size)
-    :hadamard => List.filled_by(
+    :hadamard => hadamard_column(key, index, mapping.output_size)
+    :shuffled_hadamard => hadamard_column(
+      key,
+      shuffled(splitmix(key, 2), index, mapping.output_size),
       mapping.output_size,
-      row => random_sign(splitmix(key, 0), index)
-        * sylvester(splitmix(splitmix(key, 1), row), index),
     )
   }
+}
+
+fn hadamard_column(key: u64, index: Int, size: Size) -> List<Int> {
+  List.filled_by(
+    size,
+    row => random_sign(splitmix(key, 0), index) * sylvester(splitmix(splitmix(key, 1), row), index),
+  )
+}
+
+// Where a coordinate goes in its block, which is the least power of two from 64 up that's more than
+// twice the size. The rounds flip the even bits of its position and the odd ones in turn, a bit at
+// a time, by a hash of the bits that stay.
+fn shuffled(stream: u64, index: Int, size: Size) -> Int {
+  var bit_count = 6
+  while 1 << bit_count <= 2 * size { bit_count += 1 }
+
+  var position = index % (1 << bit_count)
+  start = index - position
+  for round in 0..4 {
+    var staying = 0
+    for bit in 1 - round % 2..bit_count by 2 { staying += position & (1 << bit) }
+    key = u32.wrap(splitmix(stream, start + round / 2) >> (round % 2 * 32))
+    flips = Int(murmur(key ^ u32(staying)))
+    for bit in round % 2..bit_count by 2 { position ^= flips & (1 << bit) }
+  }
+
+  start + position
+}
+
+// MurmurHash3's fmix32.
+fn murmur(number: u32) -> u32 {
+  var h = number
+  h = (h ^ (h >> 16)) *% 0x85eb_ca6b
+  h = (h ^ (h >> 13)) *% 0xc2b2_ae35
+  h ^ (h >> 16)
 }
 
 // An entry of Sylvester's Hadamard matrix, which doubles in size by replacing each entry h with the

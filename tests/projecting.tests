@@ -90,7 +90,7 @@ test "a size that saves nothing is reported" {
 // Generated sizes are small. These give the Hadamard transform several large blocks, of which the
 // last is full, nearly empty or nearly full.
 test "a long vector is projected as the matrix says" {
-  mapping = Mapping(:hadamard, 8, each(2048, 2049, 3071), 256)
+  mapping = Mapping(each(Method.hadamard, Method.shuffled_hadamard), 8, each(2048, 2049, 3071), 256)
   values = whole_numbers(mapping.input_size, each(:thin, :full), 8)
   expect mapping.project(Vector.dense(values)).unscaled()
     == model.product(mapping, entries_of(values))

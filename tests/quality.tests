@@ -45,11 +45,11 @@ test "at the planned size, no more seeds miss the tolerance than the risk allows
   expect distortions.count(worst => worst > 0.2) <= seed_count / 20
 }
 
-// One vector says little about the rare misses that add up over many pairs. The Hadamard transform
-// is left out because it doesn't pass: see the first question in NOTES.md.
-test "signs and hashing keep to the risk over all the distances among many vectors" {
+// One vector says little about the rare misses that add up over many pairs. `:hadamard` is
+// left out because it's known to miss, as README.md says.
+test "the methods that a fit chooses keep to the risk over all the distances among many vectors" {
   set_time_limit(120s)
-  (method, run) = (each(Method.signs, Method.hashing), each(1, 4, 8))
+  (method, run) = (each(Method.signs, Method.hashing, Method.shuffled_hadamard), each(1, 4, 8))
   vectors = List.filled_by(
     100,
     n => Vector.sparse(1 << 16, List.filled_by(run, at => (n * 997 % 8192 * run + at, 1.0))),

@@ -14,6 +14,8 @@ test "a seed gives the mapping that it always has" {
     == [-100, 1, 0, -10, 10, -100, 1]
   expect Mapping(:hadamard, 42, 1_000_000, 7).project(vector).unscaled()
     == [111, 111, 111, 111, 91, -89, 91]
+  expect Mapping(:shuffled_hadamard, 42, 1_000_000, 7).project(vector).unscaled()
+    == [-111, -111, -91, -109, -91, 111, -111]
 }
 
 test "mappings and sketches read back as they were" (shape: Shape, density: Density) {
@@ -30,17 +32,28 @@ test "mappings and sketches read back as they were" (shape: Shape, density: Dens
   expect is_same(bytes.try_decode<Sketch<F64>>(bytes.encode(rounded)), rounded)
 }
 
-// The first version of the package wrote these, so they have to stay readable.
+// The first version that had each method wrote these, so they have to stay readable.
 test "what was stored before still reads back" {
   (method, name, hex) = each(
     (Method.signs, "signs", "842816cb56755ce9ec0219e803c0a5c03829"),
     (Method.hashing, "hashing", "842816cb56755ce9ec0219e803c065173829"),
     (Method.hadamard, "hadamard", "842816cb56755ce9ec0219e803c058373829"),
+    (Method.shuffled_hadamard, "shuffled_hadamard", "842816cb56755ce9ec0219e803c0508f3829"),
   )
   mapping = Mapping(method, -42, 1000, 2)
   text = `{"method":"NAME","seed":-42,"input_size":1000,"output_size":2}`.replace("NAME", name)
   expect json.decode<Mapping>(text) == mapping
+  expect codec.hex(bytes.encode(mapping)) == hex
   expect bytes.try_decode<Mapping>(from_hex(hex)) == mapping
+}
+
+test "a sketch from a fit that chose :hadamard can still be compared with new ones" {
+  stored = json.decode<Sketch<Int>>(
+    `{"mapping":{"method":"hadamard","seed":7,"input_size":1000,"output_size":4},"unscaled":[-2,4,8,-6]}`
+  )
+  expect stored.mapping() == Mapping(:hadamard, 7, 1000, 4)
+  sketch = stored.mapping().project(Vector.sparse(1000, [(0, 1), (1, 2), (999, -5)]))
+  expect sketch.unscaled() == [-2, 4, 8, -6] and sketch.distance(stored) == 0.0
 }
 
 const stored_whole = "82380b817bed022c01ffff842816cb56755ce9ec0219e803c065173829"

@@ -173,14 +173,27 @@ proof fn sum_of_eight<T: Coordinate>(items: [T], at: Size, start: Size) {
   }
 }
 
-// A block's magnitudes are among the vector's, whatever signs they're given.
-proof fn block_fits<T: Coordinate>(vector: Vector<T>, start: Size, block: [T]) {
+// A block's magnitudes are among the vector's, whatever signs and order they're given.
+proof fn block_fits<T: Coordinate>(vector: Vector<T>, shuffle: Shuffle?, start: Size, block: [T]) {
   require start + block.size <= 1 << 56
-  require every at, value in block { magnitude(value) == vector.at(start + at).abs() }
+  require if shuffle is some(order) {
+    block.size == order.block_size and every at in 0..block.size {
+      magnitude(block[order.slot_of(start, at)]) == vector.at(start + at).abs()
+    }
+  } else {
+    every at, value in block { magnitude(value) == vector.at(start + at).abs() }
+  }
+
   claim total_of(block) <= Int.max_value()
   claim every value in block { has_negation(value) }
 
-  block_total(vector, start, block, block.size)
+  if shuffle is some(order) {
+    shuffled_total(vector, order, start, block.map(value => magnitude(value)), block.size)
+    order_keeps_sum(order, start, block.map(value => magnitude(value)), block.size)
+  } else {
+    block_total(vector, start, block, block.size)
+  }
+
   total_fits(vector, start + block.size)
 }
 
@@ -190,6 +203,23 @@ proof fn block_total<T: Coordinate>(vector: Vector<T>, start: Size, block: [T], 
   claim total_of(block[..count]) <= vector.total(start + count)
 
   if count > 0 { block_total(vector, start, block, count - 1) }
+}
+
+proof fn shuffled_total<T: Coordinate>(
+  vector: Vector<T>,
+  order: Shuffle,
+  start: Size,
+  magnitudes: [Int],
+  count: Size,
+) {
+  require count <= magnitudes.size == order.block_size, start + magnitudes.size <= 1 << 56
+  require every at in 0..magnitudes.size {
+    magnitudes[order.slot_of(start, at)] == vector.at(start + at).abs()
+  }
+
+  claim order.sum_in_order(start, magnitudes, count) <= vector.total(start + count)
+
+  if count > 0 { shuffled_total(vector, order, start, magnitudes, count - 1) }
 }
 
 // The high bits of a row's word only decide the sign of a block's share.
@@ -207,8 +237,8 @@ proof fn block_share<T: Coordinate>(
   }
 
   spec word = word_of_row(key, row)
-  claim product(key, vector, row, start + count)
-    == product(key, vector, row, start)
+  claim product(key, none, vector, row, start + count)
+    == product(key, none, vector, row, start)
       + sign(is_minus_one(word, start)) * walsh_sum(flipped, word, 0, count)
 
   if count > 0 {
@@ -217,16 +247,64 @@ proof fn block_share<T: Coordinate>(
   }
 }
 
+// What `walsh_sum` adds up.
+spec fn walsh_terms<T: Coordinate>(items: [T], word: u64) -> [Int] {
+  require items.size <= 1 << 56
+
+  range_list(0, items.size).map(at => sign(is_minus_one(word, at)) * items[at].whole())
+}
+
+proof fn terms_add_up<T: Coordinate>(items: [T], word: u64, count: Size) {
+  require count <= items.size <= 1 << 56
+  claim walsh_sum(items, word, 0, count) == walsh_terms(items, word)[..count].sum()
+
+  if count > 0 { terms_add_up(items, word, count - 1) }
+}
+
+// A shuffled block has the same share, with its terms in another order.
+proof fn shuffled_share<T: Coordinate>(
+  key: u64,
+  order: Shuffle,
+  vector: Vector<T>,
+  row: Size,
+  start: Size,
+  flipped: [T],
+  count: Size,
+) {
+  require is_aligned(start, flipped.size), start + flipped.size <= 1 << 56
+  require count <= flipped.size == order.block_size
+  require every at in 0..flipped.size {
+    flipped[order.slot_of(start, at)].whole()
+      == sign(is_flipped(key, start + order.slot_of(start, at))) * vector.at(start + at)
+  }
+
+  spec word = word_of_row(key, row)
+  claim product(key, order, vector, row, start + count)
+    == product(key, order, vector, row, start)
+      + sign(is_minus_one(word, start)) * order.sum_in_order(
+        start,
+        walsh_terms(flipped, word),
+        count,
+      )
+
+  if count > 0 {
+    shuffled_share(key, order, vector, row, start, flipped, count - 1)
+    overlaps_add_up(word, start, flipped.size, order.slot_of(start, count - 1))
+    prove (start + count - 1) & (order.block_size - 1) == count - 1 by bits
+  }
+}
+
 proof fn zeros_add_nothing<T: Coordinate>(
   key: u64,
+  shuffle: Shuffle?,
   vector: Vector<T>,
   row: Size,
   from: Size,
   to: Size,
 ) {
-  about product(key, vector, row, from), product(key, vector, row, to)
+  about product(key, shuffle, vector, row, from), product(key, shuffle, vector, row, to)
 
   require from <= to, every column in from..to { vector.at(column) == 0 }
 
-  claim product(key, vector, row, from) == product(key, vector, row, to)
+  claim product(key, shuffle, vector, row, from) == product(key, shuffle, vector, row, to)
 }
