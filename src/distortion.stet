@@ -133,6 +133,8 @@ pub fn measure<T: Coordinate>(mapping: Mapping, examples: [Vector<T>]) -> Distor
         (sketches[at].distance(sketches[other]), example.distance(examples[other]))
       prove identical(estimate / distance, ratio_of(mapping, examples, at, other))
       is_close = is_only_rounding<T>(distance, max(lengths[at], lengths[other]))
+
+      // So the pairs that are recorded are those that the claims call measured.
       prove is_measured(examples, at, other) == (distance != 0.0 and not is_close)
       if not is_close { seen.record(estimate, distance) }
     }

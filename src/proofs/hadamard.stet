@@ -291,6 +291,14 @@ proof fn shuffled_share<T: Coordinate>(
     shuffled_share(key, order, vector, row, start, flipped, count - 1)
     overlaps_add_up(word, start, flipped.size, order.slot_of(start, count - 1))
     prove (start + count - 1) & (order.block_size - 1) == count - 1 by bits
+
+    // The last coordinate's share is the term at its slot.
+    spec slot = order.slot_of(start, count - 1)
+    prove entry(key, row, order.place_of(start + count - 1)) * vector.at(start + count - 1)
+        == sign(is_minus_one(word, start)) * walsh_terms(flipped, word)[slot] by {
+      prove order.place_of(start + count - 1) == start + slot
+      cases is_minus_one(word, start)
+    }
   }
 }
 

@@ -67,6 +67,8 @@ proof fn one_more_arrives(shuffle: Shuffle, start: Size, terms: [Int], count: Si
 
   if slots > 0 {
     one_more_arrives(shuffle, start, terms, count, slots - 1)
+
+    // The last slot is filled from `count` just when `count` goes to it.
     can_be_undone(shuffle, start, count)
     can_be_undone(shuffle, start, slots - 1)
   }
