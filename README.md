@@ -84,7 +84,7 @@ With floats, every coordinate shares a sketch's rounding. An update of 1e17 wipe
 
 ## Sketches from an older fit
 
-A fit used to choose `:hadamard` for dense data, so the same call now gives another mapping, whose sketches refuse to be compared with your old ones. Fits that chose `:signs` or `:hashing` still do.
+A fit used to choose `:hadamard` for dense data, so the same call now gives another mapping, whose sketches refuse to be compared with your old ones. The choice of `:signs` or `:hashing` for sparser data is unchanged.
 
 `:hadamard` gives the numbers that it always has. To go on using its sketches, project new vectors with the mapping that you saved, or with `old_sketch.mapping()`, and don't fit again. If you kept only the numbers, `Mapping(:hadamard, seed, input_size, output_size)` is the same mapping. So is a fit with the old arguments and `method: :hadamard`, but check its `output_size`, which can differ if the old fit had to grow.
 
@@ -119,7 +119,7 @@ That mapping still misses the risk. A sketch can't be converted, so to be rid of
 
 **Where the proofs stop.** They're about `Int` and `F64`, and suppose that memory doesn't run out. Those about `measure` and `fit` take each `length()` and `distance()` as given, along with the planned size and the choice of method.
 
-`stet add` still lists about 50 "unproved guards", because it doesn't look at claims. They're the ones that the last point above rules out, and they also stay in your program as checks. `stet prove deps` repeats the proofs.
+`stet add` still lists about 60 "unproved guards", because it doesn't look at claims. They're the ones that the last point above rules out, and they also stay in your program as checks. `stet prove deps` repeats the proofs.
 
 ## What's only tested
 
