@@ -10,9 +10,12 @@ None.
 4. I'm never given a mapping that saves nothing. I'm told instead.
 5. A mapping that's chosen for me keeps my examples' distances within my tolerance, except between two float examples that count as equal: those whose distance is at most 1e-12 times the length of the longer one. The distortion that I'm shown is the one that it really has on the rest.
 6. Updating a coordinate gives what projecting the changed vector would (up to rounding, for floats), and a refused update changes nothing.
-7. The same seed, sizes and method give the same mapping on every run, so what I stored stays comparable. Every saved mapping and sketch within the limit reads back.
+7. The same seed, sizes and method give the same mapping on every run, so what I stored stays comparable. Every saved mapping, sketch and collection within the limit reads back.
 8. No mapping, however I came by it, has more than 16,777,216 outputs.
 9. A fit that chooses the method for dense data keeps to my risk, at the planned size, on vectors that differ in a small patch of any shape and place.
+10. If the mapping keeps the distances concerned within my tolerance, a search with that tolerance never leaves out a vector or pair that's truly within the radius, or a vector truly among the n nearest, apart from rounding at the very edge.
+11. A collection gives back exactly what plain sketches would after the same changes, and a search gives exactly the estimates that they would. A refused call leaves the collection as it was.
+12. A collection, even an empty one, never takes in or is searched by a sketch of another mapping.
 
 ## Other rules that a user would notice
 - The magnitudes of a vector's coordinates may add up to at most 2^63 - 1 for Ints, or 1e307 for floats. Beyond that it's refused as `:too_large`, even if its projection would happen to fit. One update's change has the same limit.
@@ -25,3 +28,7 @@ None.
 - Rounding can still distort two float examples that are just too far apart to count as equal, if they differ in a great many coordinates. They're measured, so the fit may grow or fail.
 - A sketch's length or distance is infinite if the estimate is beyond the largest float, which takes sums or updates.
 - Sketches have no `==` outside the package. Compare their `unscaled()` numbers, or use `distance`.
+- A search for fewer than 0 nearest finds nothing, as one for 0 does. A radius of -0.0 counts as 0.
+- A search checks its query, radius and tolerance, in that order, even if it could find nothing. An update checks its id first.
+- An infinite estimate has infinite ends, so only an infinite radius reaches it, whatever the tolerance.
+- A collection is saved in rising order of id, however it was filled. A save in another order still reads.
