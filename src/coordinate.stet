@@ -20,6 +20,10 @@ pub trait Coordinate: Number {
 
   // Subtracts before it rounds, so that large whole numbers that are close can still be told apart.
   gap(self, other: Self) -> F64 uses nothing
+
+  // A small whole number can be kept in two bytes. A float never is, so -0.0 keeps its sign.
+  narrowed(self) -> i16? uses nothing
+  widened(number: i16) -> Self uses nothing
 }
 
 Int is Coordinate {
@@ -34,6 +38,9 @@ Int is Coordinate {
   fn gap(self, other: Int) -> F64 {
     if @checked_sub(other) is some(exact) { F64(exact) } else { F64(self) - F64(other) }
   }
+
+  fn narrowed(self) -> i16? { i16.of(self) }
+  fn widened(number: i16) -> Int { number }
 }
 
 F64 is Coordinate {
@@ -46,6 +53,8 @@ F64 is Coordinate {
   fn plus(self, other: F64) -> F64? { finite(self + other) }
   fn minus(self, other: F64) -> F64? { finite(self - other) }
   fn gap(self, other: F64) -> F64 { self - other }
+  fn narrowed(self) -> i16? { none }
+  fn widened(number: i16) -> F64 { F64(number) }
 }
 
 fn finite(number: F64) -> F64? {
