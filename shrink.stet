@@ -2,6 +2,7 @@
 
 pub module
 
+import ./src/collection
 import ./src/coordinate
 import ./src/distortion
 import ./src/fitting
@@ -19,6 +20,7 @@ pub type Mapping = mapping.Mapping
 pub type Sketch<T: Coordinate> = sketch.Sketch<T>
 pub type Distortion = distortion.Distortion
 pub type Fit = fitting.Fit
+pub type Collection<T: Coordinate> = collection.Collection<T>
 
 pub const default_risk = 0.01
 

@@ -18,3 +18,10 @@ internal fn Packed.unpacked(self) -> List<T> {
     :wide(values) => values
   }
 }
+
+internal fn Packed.size(self) -> Size {
+  match self {
+    :narrow(numbers) => numbers.size
+    :wide(values) => values.size
+  }
+}

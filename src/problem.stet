@@ -14,6 +14,7 @@ pub type Problem =
   | bad_tolerance(F64)
   | bad_risk(F64)
   | too_distorted(worst: F64)
+  | unknown_id(Int)
 
 Problem is Shown {
   fn text(self) -> Text {
@@ -34,6 +35,7 @@ Problem is Shown {
       :bad_risk(risk) => "the risk has to be above 0 and below 1, not {risk}"
       :too_distorted(worst) =>
         "the examples' distances were still off by {worst} at the largest size that was tried"
+      :unknown_id(id) => "there's no sketch with the id {id}"
     }
   }
 }

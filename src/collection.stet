@@ -1,0 +1,45 @@
+// Sketches of one mapping, kept under ids.
+
+import ./coordinate { Coordinate }
+import ./mapping { Mapping }
+import ./packed { Packed, pack }
+import ./problem { Problem }
+import ./sketch { Sketch }
+
+// A call that's refused leaves a collection as it was.
+pub type Collection<T: Coordinate> { made_by: Mapping, sketches: Map<Int, Packed<T>> }
+
+// Makes an empty collection, which only takes sketches of this mapping.
+pub fn Collection.new(mapping: Mapping) -> Collection<T> {
+  Collection { made_by: mapping, sketches: Map() }
+}
+
+pub fn Collection.mapping(self) -> Mapping { @made_by }
+
+pub fn Collection.count(self) -> Size { @sketches.size }
+
+// The ids, in rising order.
+pub fn Collection.ids(self) -> List<Int> { @sketches.keys().sorted() }
+
+// Keeps a sketch under an id, in place of any that's there.
+pub fn Collection.put(edit self, id: Int, sketch: Sketch<T>) fails Problem {
+  if sketch.made_by != @made_by { fail :different_mappings }
+  @sketches[id] = pack(sketch.values)
+}
+
+// Returns a copy of a stored sketch, with exactly its numbers.
+pub fn Collection.get(self, id: Int) -> Sketch<T> fails Problem {
+  stored = @sketches.get(id) else fail :unknown_id(id)
+  Sketch { made_by: @made_by, values: stored.unpacked() }
+}
+
+pub fn Collection.remove(edit self, id: Int) fails Problem {
+  if @sketches.swap_remove(id) is none { fail :unknown_id(id) }
+}
+
+// Changes a stored sketch as `Mapping.update` would.
+pub fn Collection.update(edit self, id: Int, index: Int, change: T) fails Problem {
+  var sketch = @get(id)
+  @made_by.update(edit sketch, index, change)
+  @put(id, sketch)
+}
