@@ -9,6 +9,7 @@ import ./src/fitting
 import ./src/mapping
 import ./src/planning
 import ./src/problem
+import ./src/search
 import ./src/sketch
 import ./src/vector
 
@@ -21,6 +22,7 @@ pub type Sketch<T: Coordinate> = sketch.Sketch<T>
 pub type Distortion = distortion.Distortion
 pub type Fit = fitting.Fit
 pub type Collection<T: Coordinate> = collection.Collection<T>
+pub type Neighbor = search.Neighbor
 
 pub const default_risk = 0.01
 

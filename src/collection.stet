@@ -1,9 +1,10 @@
-// Sketches of one mapping, kept under ids.
+// Sketches of one mapping, kept under ids and searched by their estimated distances.
 
 import ./coordinate { Coordinate }
 import ./mapping { Mapping }
-import ./packed { Packed, pack }
+import ./packed { Packed, Query, pack }
 import ./problem { Problem }
+import ./search { Neighbor }
 import ./sketch { Sketch }
 
 // A call that's refused leaves a collection as it was.
@@ -42,4 +43,42 @@ pub fn Collection.update(edit self, id: Int, index: Int, change: T) fails Proble
   var sketch = @get(id)
   @made_by.update(edit sketch, index, change)
   @put(id, sketch)
+}
+
+// The `count` nearest to a query, or all of them if there are fewer, from the nearest out. Ties go
+// to the lower id.
+pub fn Collection.nearest(self, query: Sketch<T>, count: Int) -> List<Neighbor> fails Problem {
+  distances = @distances_from(query)
+  if count <= 0 { return [] }
+
+  var found = @neighbors(distances, search.nth_least(distances, count))
+  found.truncate(count)
+  found
+}
+
+// All that are within a radius of a query, the edge included, in the same order as for `nearest`.
+pub fn Collection.within(self, query: Sketch<T>, radius: F64) -> List<Neighbor> fails Problem {
+  distances = @distances_from(query)
+  search.check_radius(radius)
+  @neighbors(distances, radius)
+}
+
+// The estimated distance to each sketch, in the Map's order.
+fn Collection.distances_from(self, query: Sketch<T>) -> List<F64> fails Problem {
+  if query.made_by != @made_by { fail :different_mappings }
+
+  prepared = Query(query)
+  @sketches.map((_, stored) => prepared.distance(stored))
+}
+
+fn Collection.neighbors(self, distances: [F64], radius: F64) -> List<Neighbor> {
+  require distances.size == @sketches.size
+
+  var found = List<Neighbor>()
+  for at, distance in distances {
+    if distance <= radius { found.push(Neighbor { id: @sketches.key_at(at), distance }) }
+  }
+
+  found.sort_by(neighbor => (neighbor.distance, neighbor.id))
+  found
 }

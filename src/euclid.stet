@@ -14,6 +14,30 @@ internal fn distance<T: Coordinate>(a: [T], b: [T], weight: Size = 1) -> F64 {
   root(weight, factor => math.sum_of_pairs(a, b, (x, y) => square(scaled_gap(x, y, factor))))
 }
 
+// Gives the same bits as `distance` would if `b` were widened first.
+internal fn widened_distance<T: Coordinate>(a: [T], b: [i16], weight: Size) -> F64 {
+  require a.size == b.size
+
+  root(
+    weight,
+    factor => math.sum_of_pairs(a, b, (x, y) => square(scaled_gap(x, T.widened(y), factor))),
+  )
+}
+
+// Gives those bits too, several times sooner, by adding the squares as integers. It returns none if
+// they come to more than 2^53, since `distance` may then have rounded along the way.
+internal simd fn narrow_distance(a: [i16], b: [i16], weight: Size) -> F64? {
+  require a.size == b.size <= 1 << 24
+
+  var sum = 0
+  for at, x in a {
+    gap = u32((i32(x) - i32(b[at])).abs())
+    sum += Int(gap * gap)
+  }
+
+  if sum <= 1 << 53 { (F64(sum) / F64(weight)).sqrt() } else { none }
+}
+
 // The gap between two large floats can overflow, so they're shrunk before they're subtracted. They
 // can't be grown first, since two equal ones may be large.
 inline fn scaled_gap<T: Coordinate>(x: T, y: T, factor: F64) -> F64 {

@@ -18,3 +18,20 @@ test "whole numbers are subtracted exactly, and never overflow" {
 
 expect length([6, 8], weight: 4) == 5.0
 expect distance([1.5], [1.5]) == 0.0
+
+test "narrow numbers are at just the distance that they are as Ints" (
+  pairs: List<(i16, i16)>,
+  weight: u8,
+) {
+  (a, b) = (pairs.map(pair => pair.0), pairs.map(pair => pair.1))
+  (wide_a, wide_b) = (a.map(number => Int(number)), b.map(number => Int(number)))
+  expected = distance(wide_a, wide_b, Int(weight) + 1)
+  expect narrow_distance(a, b, Int(weight) + 1) == expected
+  expect widened_distance(wide_a, b, Int(weight) + 1) == expected
+}
+
+test "squares aren't added as integers once floats would round their sum" {
+  (highs, lows) = (List<i16>.filled(2_097_217, 32_767), List<i16>.filled(2_097_217, -32_768))
+  expect narrow_distance(highs[1..], lows[1..], 2_097_216) == 65_535.0
+  expect narrow_distance(highs, lows, 2_097_217) is none
+}

@@ -15,6 +15,7 @@ pub type Problem =
   | bad_risk(F64)
   | too_distorted(worst: F64)
   | unknown_id(Int)
+  | bad_radius(F64)
 
 Problem is Shown {
   fn text(self) -> Text {
@@ -36,6 +37,7 @@ Problem is Shown {
       :too_distorted(worst) =>
         "the examples' distances were still off by {worst} at the largest size that was tried"
       :unknown_id(id) => "there's no sketch with the id {id}"
+      :bad_radius(radius) => "the radius has to be 0 or more, not {radius}"
     }
   }
 }

@@ -1,5 +1,5 @@
 import shrink { Collection, Coordinate, Mapping, Method, Sketch, Vector }
-import ./stored { collection_of, five_points, holds, point, small_mapping }
+import ./stored { brief, collection_of, five_points, holds, point, small_mapping }
 
 test "a collection gives its mapping, its count and its ids in rising order" {
   collection = collection_of(five_points)
@@ -22,6 +22,7 @@ test "a stored sketch stays exact as it outgrows two bytes and comes back" {
   collection.put(7, point(11))
   collection.remove(5)
   expect holds(collection, [(-2, 14), (3, 10), (7, 11), (9, 30)])
+  expect brief(collection.nearest(point(10), 2)) == [(3, 0.0), (7, 1.0)]
 }
 
 test "an absent id is refused" {

@@ -1,0 +1,80 @@
+import random
+import shrink { Collection, Coordinate, Mapping, Sketch, Vector }
+import ./cases { Shape }
+import ./stored {
+  brief, collection_of, expect_usual_answers, expect_usual_refusals, five_points, point,
+  small_mapping,
+}
+
+test "a search gives the nearest first, and the lower id in a tie" {
+  expect_usual_answers(collection_of(five_points), point(10))
+  floats = collection_of(five_points.map(((id, first)) => (id, F64(first))))
+  expect_usual_answers(floats, point(10.0))
+}
+
+test "a count or a radius may be extreme" {
+  (collection, query) = (collection_of(five_points), point(10))
+  expect collection.nearest(query, Int.max_value()).size == 5
+  expect collection.nearest(query, each(-1, Int.min_value())) == []
+  expect collection.within(query, F64.infinity()).size == 5
+  expect collection.within(query, -0.0).size == 2
+}
+
+test "a bad search is refused, even if the collection is empty" {
+  var collection = collection_of(five_points), empty = Collection<Int>(small_mapping())
+  expect_usual_refusals(edit collection)
+  expect collection.update(7, 1000, 1) fails :index_out_of_range(1000, 1000)
+  expect_usual_answers(collection, point(10))
+
+  expect_usual_refusals(edit empty)
+  expect empty.nearest(point(10), 3) == [] and empty.within(point(10), F64.infinity()) == []
+  expect empty.within(point(10), -1.0) fails problem
+    and "{problem}" == "the radius has to be 0 or more, not -1"
+}
+
+test "an estimate beyond the largest float comes last" {
+  var collection = collection_of([(1, 1e307), (2, 0.0)])
+  for _ in 0..16 { collection.update(1, 0, 1e307) }
+  query = point(-1e307)
+  expect collection.nearest(query, 2).map(found => found.id) == [2, 1]
+  expect collection.within(query, F64.infinity())[1].distance == F64.infinity()
+  expect collection.within(query, F64.max_value()).size == 1
+}
+
+type Count = Int where 0 <= it <= 12
+
+// The vectors are made of few amounts, so that their distances often tie.
+fn draw_sketch<T: Coordinate>(edit rng: random.Rng, mapping: Mapping, amounts: [T]) -> Sketch<T> {
+  usual = if rng.chance(0.7) { amounts[..3] } else { amounts }
+  entries = List.filled_by(2, index => (index, usual[rng.below(usual.size)]))
+  mapping.project(Vector.sparse(mapping.input_size, entries))
+}
+
+// Searches a collection, and compares it with a loop over plain sketches.
+fn compare_searches<T: Coordinate>(shape: Shape, amounts: [T], size: Count, count: Count) {
+  mapping = shape.mapping()
+  var rng = random.new(shape.seed)
+  var collection = Collection<T>(mapping), plain = Map<Int, Sketch<T>>()
+  for _ in 0..size {
+    (id, sketch) = (rng.between(-9, 9), draw_sketch(edit rng, mapping, amounts))
+    collection.put(id, sketch)
+    plain[id] = sketch
+  }
+
+  query = draw_sketch(edit rng, mapping, amounts)
+  all = plain
+    .map((id, sketch) => (id, query.distance(sketch)))
+    .sorted_by(((id, distance)) => (distance, id))
+  expect brief(collection.nearest(query, count)) == all.first_items(count)
+  for (_, edge) in all {
+    for radius in [edge, edge * 0.99] {
+      expect brief(collection.within(query, radius)) == all.filter(entry => entry.1 <= radius)
+    }
+  }
+}
+
+test "searches agree with a loop over plain sketches" (shape: Shape, size: Count, count: Count) {
+  huge = Int.max_value() / 2
+  compare_searches(shape, [0, 1, -2, 32_767, -32_767, 40_001, huge, -huge], size, count)
+  compare_searches(shape, [0.0, 1.0, -0.1, 1e-300, 5e-324, 1e200, -4e306], size, count)
+}
