@@ -23,6 +23,7 @@ pub type Distortion = distortion.Distortion
 pub type Fit = fitting.Fit
 pub type Collection<T: Coordinate> = collection.Collection<T>
 pub type Neighbor = search.Neighbor
+pub type Pair = search.Pair
 
 pub const default_risk = 0.01
 

@@ -4,7 +4,7 @@ import ./coordinate { Coordinate }
 import ./mapping { Mapping }
 import ./packed { Packed, Query, pack }
 import ./problem { Problem }
-import ./search { Neighbor }
+import ./search { Neighbor, Pair }
 import ./sketch { Sketch }
 
 // A call that's refused leaves a collection as it was.
@@ -61,6 +61,26 @@ pub fn Collection.within(self, query: Sketch<T>, radius: F64) -> List<Neighbor> 
   distances = @distances_from(query)
   search.check_radius(radius)
   @neighbors(distances, radius)
+}
+
+// All pairs of stored sketches within a radius of each other, from the nearest out. Ties go to the
+// lower first id, and then to the lower second one.
+pub fn Collection.pairs_within(self, radius: F64) -> List<Pair> fails Problem {
+  search.check_radius(radius)
+
+  var found = List<Pair>()
+  for first_id, first in @sketches {
+    sketch = Sketch { made_by: @made_by, values: first.unpacked() }
+    query = Query(sketch)
+    for second_id, second in @sketches {
+      if second_id <= first_id { continue }
+      distance = query.distance(second)
+      if distance <= radius { found.push(Pair { first_id, second_id, distance }) }
+    }
+  }
+
+  found.sort_by(pair => (pair.distance, pair.first_id, pair.second_id))
+  found
 }
 
 // The estimated distance to each sketch, in the Map's order.

@@ -6,6 +6,9 @@ import ./problem { Problem }
 // A stored sketch, with its estimated distance from the query.
 pub data Neighbor { id: Int, distance: F64 }
 
+// Two stored sketches, with their estimated distance. The first id is the lower.
+pub data Pair { first_id: Int, second_id: Int, distance: F64 }
+
 internal fn check_radius(radius: F64) fails Problem {
   if not (radius >= 0.0) { fail :bad_radius(radius) }
 }

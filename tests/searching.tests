@@ -2,14 +2,23 @@ import random
 import shrink { Collection, Coordinate, Mapping, Sketch, Vector }
 import ./cases { Shape }
 import ./stored {
-  brief, collection_of, expect_usual_answers, expect_usual_refusals, five_points, point,
-  small_mapping,
+  brief, brief_pairs, collection_of, expect_usual_answers, expect_usual_refusals, five_points,
+  point, small_mapping,
 }
 
 test "a search gives the nearest first, and the lower id in a tie" {
   expect_usual_answers(collection_of(five_points), point(10))
   floats = collection_of(five_points.map(((id, first)) => (id, F64(first))))
   expect_usual_answers(floats, point(10.0))
+}
+
+test "each pair within a radius comes once, with its lower id first" {
+  collection = collection_of(five_points)
+  expect brief_pairs(collection.pairs_within(4.0))
+    == [(5, 7, 0.0), (-2, 5, 4.0), (-2, 7, 4.0), (3, 5, 4.0), (3, 7, 4.0)]
+  expect brief_pairs(collection.pairs_within(3.5)) == [(5, 7, 0.0)]
+  expect collection.pairs_within(F64.infinity()).size == 10
+  expect collection_of([(1, 10)]).pairs_within(F64.infinity()) == []
 }
 
 test "a count or a radius may be extreme" {
@@ -70,6 +79,14 @@ fn compare_searches<T: Coordinate>(shape: Shape, amounts: [T], size: Count, coun
     for radius in [edge, edge * 0.99] {
       expect brief(collection.within(query, radius)) == all.filter(entry => entry.1 <= radius)
     }
+  }
+
+  ids = plain.keys()
+  pairs = ids
+    .flat_map(a => ids.filter(b => a < b).map(b => (a, b, plain[b].distance(plain[a]))))
+    .sorted_by(((a, b, distance)) => (distance, a, b))
+  for radius in all.map(entry => entry.1) + pairs.first_items(5).map(pair => pair.2) {
+    expect brief_pairs(collection.pairs_within(radius)) == pairs.filter(pair => pair.2 <= radius)
   }
 }
 

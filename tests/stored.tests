@@ -1,6 +1,6 @@
 // Collections for the other tests.
 
-import shrink { Collection, Coordinate, Mapping, Neighbor, Sketch, Vector }
+import shrink { Collection, Coordinate, Mapping, Neighbor, Pair, Sketch, Vector }
 
 // Under this mapping, vectors that differ in one coordinate are estimated exactly.
 pub fn small_mapping(seed: Int = 1) -> Mapping { Mapping(:signs, seed, 1000, 100) }
@@ -29,6 +29,10 @@ pub fn brief(neighbors: [Neighbor]) -> List<(Int, F64)> {
   neighbors.map(neighbor => (neighbor.id, neighbor.distance))
 }
 
+pub fn brief_pairs(pairs: [Pair]) -> List<(Int, Int, F64)> {
+  pairs.map(pair => (pair.first_id, pair.second_id, pair.distance))
+}
+
 // What the five points give for a query of 10.
 pub fn expect_usual_answers<T: Coordinate>(collection: Collection<T>, query: Sketch<T>) {
   all = [(5, 0.0), (7, 0.0), (-2, 4.0), (3, 4.0), (9, 20.0)]
@@ -54,5 +58,6 @@ pub fn expect_usual_refusals(edit collection: Collection<Int>) {
   expect collection.within(stranger, 4.0) fails :different_mappings
   for radius in [-1.0, -5e-324, -F64.infinity(), F64.nan()] {
     expect collection.within(query, radius) fails :bad_radius(_)
+    expect collection.pairs_within(radius) fails :bad_radius(_)
   }
 }
