@@ -4,7 +4,7 @@ import ./coordinate { Coordinate }
 import ./mapping { Mapping }
 import ./packed { Packed, Query, pack }
 import ./problem { Problem }
-import ./search { Neighbor, Pair }
+import ./search { Allowance, Neighbor, Pair }
 import ./sketch { Sketch }
 
 // A call that's refused leaves a collection as it was.
@@ -46,27 +46,45 @@ pub fn Collection.update(edit self, id: Int, index: Int, change: T) fails Proble
 }
 
 // The `count` nearest to a query, or all of them if there are fewer, from the nearest out. Ties go
-// to the lower id.
-pub fn Collection.nearest(self, query: Sketch<T>, count: Int) -> List<Neighbor> fails Problem {
-  distances = @distances_from(query)
+// to the lower id. With a tolerance, it gives all that could be among the `count` truly nearest,
+// which may be more.
+pub fn Collection.nearest(
+  self,
+  query: Sketch<T>,
+  count: Int,
+  tolerance: F64? = none,
+) -> List<Neighbor> fails Problem {
+  if query.made_by != @made_by { fail :different_mappings }
+  allowance = Allowance(tolerance)
   if count <= 0 { return [] }
 
-  var found = @neighbors(distances, search.nth_least(distances, count))
-  found.truncate(count)
+  distances = @distances_from(query)
+  var found = @neighbors(distances, allowance.high(search.nth_least(distances, count)), allowance)
+  if tolerance is none { found.truncate(count) }
   found
 }
 
 // All that are within a radius of a query, the edge included, in the same order as for `nearest`.
-pub fn Collection.within(self, query: Sketch<T>, radius: F64) -> List<Neighbor> fails Problem {
-  distances = @distances_from(query)
+// With a tolerance, it gives all that could truly be within it.
+pub fn Collection.within(
+  self,
+  query: Sketch<T>,
+  radius: F64,
+  tolerance: F64? = none,
+) -> List<Neighbor> fails Problem {
+  if query.made_by != @made_by { fail :different_mappings }
   search.check_radius(radius)
-  @neighbors(distances, radius)
+  allowance = Allowance(tolerance)
+  @neighbors(@distances_from(query), radius, allowance)
 }
 
 // All pairs of stored sketches within a radius of each other, from the nearest out. Ties go to the
-// lower first id, and then to the lower second one.
-pub fn Collection.pairs_within(self, radius: F64) -> List<Pair> fails Problem {
+// lower first id, and then to the lower second one. With a tolerance, it gives all that could truly
+// be within it.
+pub fn Collection.pairs_within(self, radius: F64, tolerance: F64? = none) -> List<Pair>
+    fails Problem {
   search.check_radius(radius)
+  allowance = Allowance(tolerance)
 
   var found = List<Pair>()
   for first_id, first in @sketches {
@@ -75,7 +93,10 @@ pub fn Collection.pairs_within(self, radius: F64) -> List<Pair> fails Problem {
     for second_id, second in @sketches {
       if second_id <= first_id { continue }
       distance = query.distance(second)
-      if distance <= radius { found.push(Pair { first_id, second_id, distance }) }
+      low = allowance.low(distance)
+      if low <= radius {
+        found.push(Pair { first_id, second_id, distance, low, high: allowance.high(distance) })
+      }
     }
   }
 
@@ -84,19 +105,31 @@ pub fn Collection.pairs_within(self, radius: F64) -> List<Pair> fails Problem {
 }
 
 // The estimated distance to each sketch, in the Map's order.
-fn Collection.distances_from(self, query: Sketch<T>) -> List<F64> fails Problem {
-  if query.made_by != @made_by { fail :different_mappings }
-
-  prepared = Query(query)
-  @sketches.map((_, stored) => prepared.distance(stored))
+fn Collection.distances_from(self, sketch: Sketch<T>) -> List<F64> {
+  query = Query(sketch)
+  @sketches.map((_, stored) => query.distance(stored))
 }
 
-fn Collection.neighbors(self, distances: [F64], radius: F64) -> List<Neighbor> {
+// Those whose low end is within the radius, in order.
+fn Collection.neighbors(
+  self,
+  distances: [F64],
+  radius: F64,
+  allowance: Allowance,
+) -> List<Neighbor> {
   require distances.size == @sketches.size
 
   var found = List<Neighbor>()
   for at, distance in distances {
-    if distance <= radius { found.push(Neighbor { id: @sketches.key_at(at), distance }) }
+    low = allowance.low(distance)
+    if low <= radius {
+      found.push(Neighbor {
+        id: @sketches.key_at(at),
+        distance,
+        low,
+        high: allowance.high(distance),
+      })
+    }
   }
 
   found.sort_by(neighbor => (neighbor.distance, neighbor.id))

@@ -12,7 +12,7 @@ pub fn size_for(tolerance: F64, vector_count: Size, risk: F64) -> Int fails Prob
   claim succeeds == (0.0 < tolerance < 1.0 and 0.0 < risk < 1.0 and vector_count > 0)
   claim if succeeds { result >= 1 }
 
-  if not (0.0 < tolerance < 1.0) { fail :bad_tolerance(tolerance) }
+  check_tolerance(tolerance)
   if not (0.0 < risk < 1.0) { fail :bad_risk(risk) }
   if vector_count == 0 { fail :nothing_to_measure }
 
@@ -21,6 +21,10 @@ pub fn size_for(tolerance: F64, vector_count: Size, risk: F64) -> Int fails Prob
   ways_to_miss = F64(vector_count) * (F64(vector_count) + 1.0)
   size = (ways_to_miss.ln() - risk.ln()) / (error * error * (0.25 - error / 6.0))
   size.ceil().to_int_clamped(1, Int.max_value())
+}
+
+internal fn check_tolerance(tolerance: F64) fails Problem {
+  if not (0.0 < tolerance < 1.0) { fail :bad_tolerance(tolerance) }
 }
 
 // Up to this many nonzeros, random signs take only microseconds. They're also the safest choice

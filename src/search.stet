@@ -1,13 +1,28 @@
 // What a search of a collection finds, and how far it looks.
 
 import sorted
+import ./planning
 import ./problem { Problem }
 
-// A stored sketch, with its estimated distance from the query.
-pub data Neighbor { id: Int, distance: F64 }
+// A stored sketch, with its estimated distance from the query. If the mapping keeps that distance
+// within the search's tolerance, the true one is from `low` to `high`.
+pub data Neighbor { id: Int, distance: F64, low: F64, high: F64 }
 
-// Two stored sketches, with their estimated distance. The first id is the lower.
-pub data Pair { first_id: Int, second_id: Int, distance: F64 }
+// Two stored sketches, with their estimated distance and its ends. The first id is the lower.
+pub data Pair { first_id: Int, second_id: Int, distance: F64, low: F64, high: F64 }
+
+// The error that a search allows for. Without a tolerance it's 0, so both ends are the estimate.
+internal type Allowance { tolerance: F64 }
+
+internal fn Allowance.new(tolerance: F64?) -> Allowance fails Problem {
+  given = tolerance else return Allowance { tolerance: 0.0 }
+  planning.check_tolerance(given)
+  Allowance { tolerance: given }
+}
+
+internal fn Allowance.low(self, distance: F64) -> F64 { distance / (1.0 + @tolerance) }
+
+internal fn Allowance.high(self, distance: F64) -> F64 { distance / (1.0 - @tolerance) }
 
 internal fn check_radius(radius: F64) fails Problem {
   if not (radius >= 0.0) { fail :bad_radius(radius) }

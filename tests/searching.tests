@@ -1,5 +1,5 @@
 import random
-import shrink { Collection, Coordinate, Mapping, Sketch, Vector }
+import shrink { Collection, Coordinate, Mapping, Neighbor, Pair, Sketch, Vector }
 import ./cases { Shape }
 import ./stored {
   brief, brief_pairs, collection_of, expect_usual_answers, expect_usual_refusals, five_points,
@@ -60,7 +60,13 @@ fn draw_sketch<T: Coordinate>(edit rng: random.Rng, mapping: Mapping, amounts: [
 }
 
 // Searches a collection, and compares it with a loop over plain sketches.
-fn compare_searches<T: Coordinate>(shape: Shape, amounts: [T], size: Count, count: Count) {
+fn compare_searches<T: Coordinate>(
+  shape: Shape,
+  amounts: [T],
+  size: Count,
+  count: Count,
+  tolerance: F64?,
+) {
   mapping = shape.mapping()
   var rng = random.new(shape.seed)
   var collection = Collection<T>(mapping), plain = Map<Int, Sketch<T>>()
@@ -71,27 +77,46 @@ fn compare_searches<T: Coordinate>(shape: Shape, amounts: [T], size: Count, coun
   }
 
   query = draw_sketch(edit rng, mapping, amounts)
+  error = tolerance else 0.0
   all = plain
-    .map((id, sketch) => (id, query.distance(sketch)))
-    .sorted_by(((id, distance)) => (distance, id))
-  expect brief(collection.nearest(query, count)) == all.first_items(count)
-  for (_, edge) in all {
-    for radius in [edge, edge * 0.99] {
-      expect brief(collection.within(query, radius)) == all.filter(entry => entry.1 <= radius)
+    .map((id, sketch) => {
+      distance = query.distance(sketch)
+      Neighbor { id, distance, low: distance / (1.0 + error), high: distance / (1.0 - error) }
+    })
+    .sorted_by(found => (found.distance, found.id))
+  expect collection.nearest(query, count, tolerance)
+    == if tolerance is not none and 1 <= count <= all.size {
+      all.filter(found => found.low <= all[count - 1].high)
+    } else {
+      copy all.first_items(count)
     }
+
+  radii = all.flat_map(found => [found.low, found.low * 0.99])
+  for radius in radii {
+    expect collection.within(query, radius, tolerance) == all.filter(found => found.low <= radius)
   }
 
   ids = plain.keys()
   pairs = ids
-    .flat_map(a => ids.filter(b => a < b).map(b => (a, b, plain[b].distance(plain[a]))))
-    .sorted_by(((a, b, distance)) => (distance, a, b))
-  for radius in all.map(entry => entry.1) + pairs.first_items(5).map(pair => pair.2) {
-    expect brief_pairs(collection.pairs_within(radius)) == pairs.filter(pair => pair.2 <= radius)
+    .flat_map(first_id => ids.filter(id => id > first_id).map(second_id => {
+      distance = plain[second_id].distance(plain[first_id])
+      Pair {
+        first_id,
+        second_id,
+        distance,
+        low: distance / (1.0 + error),
+        high: distance / (1.0 - error),
+      }
+    }))
+    .sorted_by(pair => (pair.distance, pair.first_id, pair.second_id))
+  for radius in radii + pairs.first_items(5).map(pair => pair.low) {
+    expect collection.pairs_within(radius, tolerance) == pairs.filter(pair => pair.low <= radius)
   }
 }
 
 test "searches agree with a loop over plain sketches" (shape: Shape, size: Count, count: Count) {
+  tolerance: F64? = each(none, 1e-300, 0.25, 0.999)
   huge = Int.max_value() / 2
-  compare_searches(shape, [0, 1, -2, 32_767, -32_767, 40_001, huge, -huge], size, count)
-  compare_searches(shape, [0.0, 1.0, -0.1, 1e-300, 5e-324, 1e200, -4e306], size, count)
+  compare_searches(shape, [0, 1, -2, 32_767, -32_767, 40_001, huge, -huge], size, count, tolerance)
+  compare_searches(shape, [0.0, 1.0, -0.1, 1e-300, 5e-324, 1e200, -4e306], size, count, tolerance)
 }

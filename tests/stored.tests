@@ -60,4 +60,10 @@ pub fn expect_usual_refusals(edit collection: Collection<Int>) {
     expect collection.within(query, radius) fails :bad_radius(_)
     expect collection.pairs_within(radius) fails :bad_radius(_)
   }
+
+  for tolerance in [0.0, 1.0, -0.1, F64.nan()] {
+    expect collection.nearest(query, 0, tolerance) fails :bad_tolerance(_)
+    expect collection.within(query, 4.0, tolerance) fails :bad_tolerance(_)
+    expect collection.pairs_within(4.0, tolerance) fails :bad_tolerance(_)
+  }
 }
