@@ -1,5 +1,7 @@
 // Sketches of one mapping, kept under ids and searched by their estimated distances.
 
+import bytes { Bytes }
+import json { Json }
 import ./coordinate { Coordinate }
 import ./mapping { Mapping }
 import ./packed { Packed, Query, pack }
@@ -9,6 +11,37 @@ import ./sketch { Sketch }
 
 // A call that's refused leaves a collection as it was.
 pub type Collection<T: Coordinate> { made_by: Mapping, sketches: Map<Int, Packed<T>> }
+
+// The mapping is saved once, and the sketches in rising order of id, so that the order in which
+// they came leaves no trace.
+pub data SavedCollection<T: Coordinate> { mapping: Mapping, sketches: List<SavedEntry<T>> }
+pub data SavedEntry<T: Coordinate> { id: Int, unscaled: Packed<T> }
+
+pub SavedCollection<T: Coordinate + Json> is Json
+pub SavedCollection<T: Coordinate + Bytes<For>> is Bytes
+
+pub Collection<T: Coordinate> is StandIn {
+  fn stand_in(self) -> SavedCollection<T> {
+    var sketches = @sketches.map((id, unscaled) => SavedEntry { id, unscaled })
+    sketches.sort_by_int(entry => entry.id)
+    SavedCollection { mapping: @made_by, sketches }
+  }
+
+  rejection = "must list each id once, with one number for each of its mapping's outputs"
+
+  fn from_stand_in(take saved: SavedCollection<T>) -> Collection<T>? {
+    var sketches = Map<Int, Packed<T>>()
+    for entry in take saved.sketches {
+      if sketches.has(entry.id) or entry.unscaled.size() != saved.mapping.output_size {
+        return none
+      }
+
+      sketches[entry.id] = entry.unscaled
+    }
+
+    Collection { made_by: saved.mapping, sketches }
+  }
+}
 
 // Makes an empty collection, which only takes sketches of this mapping.
 pub fn Collection.new(mapping: Mapping) -> Collection<T> {

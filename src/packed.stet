@@ -7,6 +7,18 @@ import ./sketch { Sketch }
 // The form depends only on the numbers, so a sketch that was once large doesn't stay wide.
 pub type Packed<T: Coordinate> = narrow(List<i16>) | wide(List<T>)
 
+// It's saved as its plain numbers. A collection's sketches are converted one at a time, so saving
+// or reading one never holds them all unpacked.
+pub Packed<T: Coordinate> is StandIn {
+  fn stand_in(self) -> List<T> { @unpacked() }
+
+  rejection = "must have only finite numbers"
+
+  fn from_stand_in(take values: List<T>) -> Packed<T>? {
+    if values.all(value => value.is_valid()) { pack(values) } else { none }
+  }
+}
+
 internal fn pack<T: Coordinate>(values: [T]) -> Packed<T> {
   var numbers = List<i16>.filled(values.size, 0)
   for row, value in values { numbers[row] = value.narrowed() else return :wide(values) }
