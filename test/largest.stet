@@ -2,7 +2,7 @@
 
 import bytes
 import json
-import shrink { Mapping, Method, Sketch, Vector }
+import shrink { Collection, Mapping, Method, Sketch, Vector }
 
 const size = 1 << 50
 const limit = 16_777_216
@@ -26,6 +26,27 @@ fn try_method(method: Method) {
   ensure(back is some(found) and found.mapping() == mapping, "it reads back")
 }
 
+// Here the squares of numbers that fit in two bytes add up to more than floats hold exactly.
+fn try_collection() {
+  mapping = Mapping(:signs, 1, size, limit)
+  a = mapping.project(Vector.sparse(size, [(0, 32_001), (9, 766)]))
+  b = mapping.project(Vector.sparse(size, [(0, -32_000), (5, 333)]))
+  var collection = Collection<Int>(mapping)
+  collection.put(1, a)
+  collection.put(2, a)
+  collection.update(2, 0, -64_001)
+  collection.update(2, 9, -766)
+  collection.update(2, 5, 333)
+
+  back = bytes.try_decode<Collection<Int>>(bytes.encode(collection))
+    else fail Broken { promise: "a collection reads back" }
+  distance = a.distance(b)
+  ensure(back.get(2).unscaled() == b.unscaled(), "a stored sketch is exact")
+  ensure(back.nearest(a, 2)[1].distance == distance, "a search gives the plain estimate")
+  ensure(back.within(b, distance).size == 2, "the edge is included")
+  ensure(back.pairs_within(distance).map(pair => pair.distance) == [distance], "a pair is found")
+}
+
 // A sketch of zeros, with nothing wrong but perhaps its size.
 fn is_read(output_size: Size) -> Bool {
   mapping = `{"method":"signs","seed":1,"input_size":99999999,"output_size":` + "{output_size}}"
@@ -35,5 +56,6 @@ fn is_read(output_size: Size) -> Bool {
 
 fn main() {
   for method in Method.all { try_method(method) }
+  try_collection()
   ensure(is_read(limit) and not is_read(limit + 1), "a saved sketch reads only within the limit")
 }
