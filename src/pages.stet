@@ -1,0 +1,49 @@
+// A list of rows of one width, which takes little more room than their numbers.
+
+// The allocator rounds a block of up to 2 KiB up by as much as half, so short rows share a page
+// that has more than this many numbers. One list of all the rows couldn't shrink without a copy.
+const few_numbers = 1024
+
+internal type Pages<N: Number> {
+  internal readonly width: Size,
+  internal readonly size: Size,
+  rows_per_page: Size,
+  pages: List<List<N>>,
+} where width >= 1 and rows_per_page >= 1
+
+internal fn Pages.new(width: Size) -> Pages<N> {
+  require width >= 1
+
+  Pages { width, size: 0, rows_per_page: few_numbers / width + 1, pages: [] }
+}
+
+internal inline fn Pages.row(self, at: Size) -> [N] {
+  require at < @size
+
+  start = at % @rows_per_page * @width
+  @pages[at / @rows_per_page][start..start + @width]
+}
+
+internal fn Pages.set(edit self, at: Size, row: [N]) {
+  require at < @size, row.size == @width
+
+  start = at % @rows_per_page * @width
+  @pages[at / @rows_per_page][start..start + @width].copy_from(row)
+}
+
+internal fn Pages.push(edit self, row: [N]) {
+  require row.size == @width
+
+  if @size % @rows_per_page == 0 { @pages.push(List<N>.filled(@rows_per_page * @width, 0)) }
+  @size += 1
+  @set(@size - 1, row)
+}
+
+// Moves the last row into the gap, and frees a page that's left empty.
+internal fn Pages.swap_remove(edit self, at: Size) {
+  require at < @size
+
+  @set(at, copy @row(@size - 1))
+  @size -= 1
+  if @size % @rows_per_page == 0 { _ = @pages.pop() }
+}
