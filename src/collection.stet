@@ -4,13 +4,16 @@ import bytes { Bytes }
 import json { Json }
 import ./coordinate { Coordinate }
 import ./mapping { Mapping }
-import ./packed { Packed, Query, pack }
+import ./packed { Packed, pack }
 import ./problem { Problem }
+import ./query { Query }
+import ./rows { Rows }
 import ./search { Allowance, Neighbor, Pair }
 import ./sketch { Sketch }
 
-// A call that's refused leaves a collection as it was.
-pub type Collection<T: Coordinate> { made_by: Mapping, sketches: Map<Int, Packed<T>> }
+// A call that's refused leaves a collection as it was. Each sketch is in just one of its two sets
+// of rows.
+pub type Collection<T: Coordinate> { made_by: Mapping, narrow: Rows<i16>, wide: Rows<T> }
 
 // The mapping is saved once, and the sketches in rising order of id, so that the order in which
 // they came leaves no trace.
@@ -22,7 +25,8 @@ pub SavedCollection<T: Coordinate + Bytes<For>> is Bytes
 
 pub Collection<T: Coordinate> is StandIn {
   fn stand_in(self) -> SavedCollection<T> {
-    var sketches = @sketches.map((id, unscaled) => SavedEntry { id, unscaled })
+    var sketches =
+      List.filled_by(@count(), at => SavedEntry { id: @id_at(at), unscaled: @packed_at(at) })
     sketches.sort_by_int(entry => entry.id)
     SavedCollection { mapping: @made_by, sketches }
   }
@@ -30,45 +34,49 @@ pub Collection<T: Coordinate> is StandIn {
   rejection = "must list each id once, with one number for each of its mapping's outputs"
 
   fn from_stand_in(take saved: SavedCollection<T>) -> Collection<T>? {
-    var sketches = Map<Int, Packed<T>>()
+    var collection = Collection<T>(saved.mapping)
     for entry in take saved.sketches {
-      if sketches.has(entry.id) or entry.unscaled.size() != saved.mapping.output_size {
+      if collection.position(entry.id) is not none
+          or entry.unscaled.size() != saved.mapping.output_size {
         return none
       }
 
-      sketches[entry.id] = entry.unscaled
+      collection.store(entry.id, entry.unscaled)
     }
 
-    Collection { made_by: saved.mapping, sketches }
+    collection
   }
 }
 
 // Makes an empty collection, which only takes sketches of this mapping.
 pub fn Collection.new(mapping: Mapping) -> Collection<T> {
-  Collection { made_by: mapping, sketches: Map() }
+  Collection {
+    made_by: mapping,
+    narrow: Rows<i16>(mapping.output_size),
+    wide: Rows<T>(mapping.output_size),
+  }
 }
 
 pub fn Collection.mapping(self) -> Mapping { @made_by }
 
-pub fn Collection.count(self) -> Size { @sketches.size }
+pub fn Collection.count(self) -> Size { @narrow.count() + @wide.count() }
 
 // The ids, in rising order.
-pub fn Collection.ids(self) -> List<Int> { @sketches.keys().sorted() }
+pub fn Collection.ids(self) -> List<Int> { (@narrow.ids() + @wide.ids()).sorted() }
 
 // Keeps a sketch under an id, in place of any that's there.
 pub fn Collection.put(edit self, id: Int, sketch: Sketch<T>) fails Problem {
   if sketch.made_by != @made_by { fail :different_mappings }
-  @sketches[id] = pack(sketch.values)
+  @store(id, pack(sketch.values))
 }
 
 // Returns a copy of a stored sketch, with exactly its numbers.
 pub fn Collection.get(self, id: Int) -> Sketch<T> fails Problem {
-  stored = @sketches.get(id) else fail :unknown_id(id)
-  Sketch { made_by: @made_by, values: stored.unpacked() }
+  @sketch_at(@position(id) else fail :unknown_id(id))
 }
 
 pub fn Collection.remove(edit self, id: Int) fails Problem {
-  if @sketches.swap_remove(id) is none { fail :unknown_id(id) }
+  if not (@narrow.remove(id) or @wide.remove(id)) { fail :unknown_id(id) }
 }
 
 // Changes a stored sketch as `Mapping.update` would.
@@ -120,12 +128,13 @@ pub fn Collection.pairs_within(self, radius: F64, tolerance: F64? = none) -> Lis
   allowance = Allowance(tolerance)
 
   var found = List<Pair>()
-  for first_id, first in @sketches {
-    sketch = Sketch { made_by: @made_by, values: first.unpacked() }
+  for first in 0..@count() {
+    (first_id, sketch) = (@id_at(first), @sketch_at(first))
     query = Query(sketch)
-    for second_id, second in @sketches {
+    for second in 0..@count() {
+      second_id = @id_at(second)
       if second_id <= first_id { continue }
-      distance = query.distance(second)
+      distance = @distance_at(second, query)
       low = allowance.low(distance)
       if low <= radius {
         found.push(Pair { first_id, second_id, distance, low, high: allowance.high(distance) })
@@ -137,10 +146,13 @@ pub fn Collection.pairs_within(self, radius: F64, tolerance: F64? = none) -> Lis
   found
 }
 
-// The estimated distance to each sketch, in the Map's order.
+// The estimated distance to each sketch, by its position.
 fn Collection.distances_from(self, sketch: Sketch<T>) -> List<F64> {
   query = Query(sketch)
-  @sketches.map((_, stored) => query.distance(stored))
+  var distances = List.filled(@count(), 0.0)
+  @narrow.map_into(edit distances[..@narrow.count()], row => query.distance_to_narrow(row))
+  @wide.map_into(edit distances[@narrow.count()..], row => query.distance_to_wide(row))
+  distances
 }
 
 // Those whose low end is within the radius, in order.
@@ -150,21 +162,63 @@ fn Collection.neighbors(
   radius: F64,
   allowance: Allowance,
 ) -> List<Neighbor> {
-  require distances.size == @sketches.size
+  require distances.size == @count()
 
   var found = List<Neighbor>()
   for at, distance in distances {
     low = allowance.low(distance)
     if low <= radius {
-      found.push(Neighbor {
-        id: @sketches.key_at(at),
-        distance,
-        low,
-        high: allowance.high(distance),
-      })
+      found.push(Neighbor { id: @id_at(at), distance, low, high: allowance.high(distance) })
     }
   }
 
   found.sort_by(neighbor => (neighbor.distance, neighbor.id))
   found
+}
+
+fn Collection.store(edit self, id: Int, packed: Packed<T>) {
+  match packed {
+    :narrow(numbers) => {
+      _ = @wide.remove(id)
+      @narrow.put(id, numbers)
+    }
+    :wide(values) => {
+      _ = @narrow.remove(id)
+      @wide.put(id, values)
+    }
+  }
+}
+
+// Positions count the narrow sketches first, and last only until the next change.
+fn Collection.position(self, id: Int) -> Size? {
+  @narrow.position(id) else @wide.position(id).map(at => @narrow.count() + at)
+}
+
+fn Collection.id_at(self, at: Size) -> Int {
+  require at < @count()
+
+  if at < @narrow.count() { @narrow.id_at(at) } else { @wide.id_at(at - @narrow.count()) }
+}
+
+fn Collection.packed_at(self, at: Size) -> Packed<T> {
+  require at < @count()
+
+  if at < @narrow.count() {
+    :narrow(@narrow.row_at(at))
+  } else {
+    :wide(@wide.row_at(at - @narrow.count()))
+  }
+}
+
+fn Collection.sketch_at(self, at: Size) -> Sketch<T> {
+  require at < @count()
+
+  Sketch { made_by: @made_by, values: @packed_at(at).unpacked() }
+}
+
+inline fn Collection.distance_at(self, at: Size, query: Query<T>) -> F64 {
+  require at < @count()
+
+  if at < @narrow.count() { return query.distance_to_narrow(@narrow.row_at(at)) }
+  query.distance_to_wide(@wide.row_at(at - @narrow.count()))
 }

@@ -1,8 +1,6 @@
-// A sketch's numbers, as a collection keeps them.
+// A sketch's numbers, in the narrowest form that holds them all.
 
 import ./coordinate { Coordinate }
-import ./euclid
-import ./sketch { Sketch }
 
 // The form depends only on the numbers, so a sketch that was once large doesn't stay wide.
 pub type Packed<T: Coordinate> = narrow(List<i16>) | wide(List<T>)
@@ -37,30 +35,5 @@ internal fn Packed.size(self) -> Size {
   match self {
     :narrow(numbers) => numbers.size
     :wide(values) => values.size
-  }
-}
-
-// A sketch that's ready to be compared with many packed ones.
-internal type Query<T: Coordinate> { values: [T], packed: Packed<T>, weight: Size }
-
-internal fn Query.new(sketch: Sketch<T>) -> Query<T> {
-  Query {
-    values: sketch.values,
-    packed: pack(sketch.values),
-    weight: sketch.made_by.column_weight(),
-  }
-}
-
-// Gives the same bits as `Sketch.distance` would, without unpacking anything.
-internal inline fn Query.distance(self, stored: Packed<T>) -> F64 {
-  match stored {
-    :wide(values) => euclid.distance(@values, values, @weight)
-    :narrow(numbers) => {
-      if @packed is :narrow(own) and euclid.narrow_distance(own, numbers, @weight) is some(found) {
-        return found
-      }
-
-      euclid.widened_distance(@values, numbers, @weight)
-    }
   }
 }

@@ -24,6 +24,19 @@ internal inline fn Pages.row(self, at: Size) -> [N] {
   @pages[at / @rows_per_page][start..start + @width]
 }
 
+// Gives each item of `out` the value of `f` for its row. It's quicker than `row`, which divides.
+internal inline fn Pages.map_into(self, edit out: [F64], f: fn([N]) -> F64) {
+  require out.size == @size
+
+  for number, page in @pages {
+    first = number * @rows_per_page
+    for at in first..min(first + @rows_per_page, @size) {
+      start = (at - first) * @width
+      out[at] = f(page[start..start + @width])
+    }
+  }
+}
+
 internal fn Pages.set(edit self, at: Size, row: [N]) {
   require at < @size, row.size == @width
 

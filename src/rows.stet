@@ -27,7 +27,13 @@ internal inline fn Rows.row_at(self, at: Size) -> [N] {
   @pages.row(at)
 }
 
-internal fn Rows.get(self, id: Int) -> [N]? { @pages.row(try @ids.position(id)) }
+internal inline fn Rows.map_into(self, edit out: [F64], f: fn([N]) -> F64) {
+  require out.size == @count()
+
+  @pages.map_into(edit out, f)
+}
+
+internal fn Rows.position(self, id: Int) -> Size? { @ids.position(id) }
 
 internal fn Rows.put(edit self, id: Int, row: [N]) {
   require row.size == @pages.width

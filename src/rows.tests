@@ -16,7 +16,10 @@ test "rows agree with a Map of lists" (steps: List<Step>) {
     }
 
     expect rows.count() == model.size
-    for id, row in model { expect rows.get(id) is some(found) and found == row }
+    for id, row in model {
+      expect rows.position(id) is some(place) and rows.row_at(place) == row
+    }
+
     for place in 0..rows.count() { expect rows.row_at(place) == model[rows.id_at(place)] }
   }
 }
