@@ -6,7 +6,7 @@
 must only panic explicitly
 must terminate
 
-import ./shrink { Fit, Mapping, Sketch, Vector }
+import ./shrink { Collection, Coordinate, Fit, Mapping, Sketch, Vector }
 import ./src/coordinate { are_within_limit, fits }
 import ./src/vector { has_distinct_indexes, same_total }
 
@@ -199,4 +199,54 @@ pub fn both_float_forms(
   entries: List<(Int, F64)>,
 ) -> (Vector<F64>, Vector<F64>) {
   (Vector.dense(values), Vector.sparse(values.size, entries))
+}
+
+// A sketch comes back from a collection with exactly its numbers, whatever is done to another id.
+fn put_and_get<T: Coordinate>(
+  edit collection: Collection<T>,
+  id: Int,
+  sketch: Sketch<T>,
+  other_id: Int,
+  other: Sketch<T>,
+  index: Int,
+  change: T,
+) -> Sketch<T> {
+  proved require other_id != id
+  claim succeeds == (sketch.mapping() == old collection.mapping())
+  claim if succeeds {
+    result.mapping() == sketch.mapping() and identical(result.unscaled(), sketch.unscaled())
+  }
+
+  collection.put(id, sketch)
+  collection.remove(other_id) catch _ {}
+  collection.put(other_id, other) catch _ {}
+  collection.update(other_id, index, change) catch _ {}
+  collection.get(id)
+}
+
+fn use_collection<T: Coordinate>(
+  sketch: Sketch<T>,
+  change: T,
+  count: Int,
+  radius: F64,
+  tolerance: F64?,
+) {
+  var collection = Collection<T>(sketch.mapping())
+  _ = put_and_get(edit collection, 1, sketch, 2, sketch, 0, change)
+  _ = collection.ids()
+  _ = Collection<T>.from_stand_in(collection.stand_in())
+  _ = collection.nearest(sketch, count, tolerance)
+  _ = collection.within(sketch, radius, tolerance)
+  _ = collection.pairs_within(radius, tolerance)
+}
+
+pub fn use_collections(
+  whole: Sketch<Int>,
+  floats: Sketch<F64>,
+  count: Int,
+  radius: F64,
+  tolerance: F64?,
+) {
+  use_collection(whole, 1, count, radius, tolerance)
+  use_collection(floats, 1.0, count, radius, tolerance)
 }

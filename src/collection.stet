@@ -4,16 +4,17 @@ import bytes { Bytes }
 import json { Json }
 import ./coordinate { Coordinate }
 import ./mapping { Mapping }
-import ./packed { Packed, pack }
+import ./packed { Packed, are_widened, pack }
 import ./problem { Problem }
 import ./query { Query }
 import ./rows { Rows }
 import ./search { Allowance, Neighbor, Pair }
 import ./sketch { Sketch }
 
-// A call that's refused leaves a collection as it was. Each sketch is in just one of its two sets
-// of rows.
+// A call that's refused leaves a collection as it was.
 pub type Collection<T: Coordinate> { made_by: Mapping, narrow: Rows<i16>, wide: Rows<T> }
+  claim @narrow.width() == @made_by.output_size == @wide.width()
+  claim every id: Int { not (@narrow.has(id) and @wide.has(id)) }
 
 // The mapping is saved once, and the sketches in rising order of id, so that the order in which
 // they came leaves no trace.
@@ -48,8 +49,29 @@ pub Collection<T: Coordinate> is StandIn {
   }
 }
 
+pub spec fn Collection.has(self, id: Int) -> Bool { @narrow.has(id) or @wide.has(id) }
+
+// Whether exactly this sketch is stored under the id.
+pub spec fn Collection.holds(self, id: Int, sketch: Sketch<T>) -> Bool {
+  sketch.made_by == @made_by
+    and if @narrow.position(id) is some(at) {
+      are_widened(sketch.values, @narrow.row_at(at))
+    } else {
+      @wide.holds(id, sketch.values)
+    }
+}
+
+// Whether the mapping and all the other ids are as they were before.
+pub spec fn Collection.differs_only_at(self, id: Int, before: Collection<T>) -> Bool {
+  @made_by == before.made_by and every other: Int {
+    other == id or (@narrow.keeps(other, before.narrow) and @wide.keeps(other, before.wide))
+  }
+}
+
 // Makes an empty collection, which only takes sketches of this mapping.
 pub fn Collection.new(mapping: Mapping) -> Collection<T> {
+  claim result.mapping() == mapping and every id: Int { not result.has(id) }
+
   Collection {
     made_by: mapping,
     narrow: Rows<i16>(mapping.output_size),
@@ -62,28 +84,54 @@ pub fn Collection.mapping(self) -> Mapping { @made_by }
 pub fn Collection.count(self) -> Size { @narrow.count() + @wide.count() }
 
 // The ids, in rising order.
-pub fn Collection.ids(self) -> List<Int> { (@narrow.ids() + @wide.ids()).sorted() }
+pub fn Collection.ids(self) -> List<Int> {
+  claim result.size == @count() and every id: Int { result.has(id) == @has(id) }
+  claim every at in 1..result.size { result[at - 1] < result[at] }
+
+  (@narrow.ids() + @wide.ids()).sorted()
+}
 
 // Keeps a sketch under an id, in place of any that's there.
 pub fn Collection.put(edit self, id: Int, sketch: Sketch<T>) fails Problem {
+  claim if sketch.made_by == old @made_by { succeeds } else { fails Problem.different_mappings }
+  claim if succeeds { @holds(id, sketch) and @differs_only_at(id, old self) }
+  claim if fails { identical(self, old self) }
+
   if sketch.made_by != @made_by { fail :different_mappings }
   @store(id, pack(sketch.values))
 }
 
 // Returns a copy of a stored sketch, with exactly its numbers.
 pub fn Collection.get(self, id: Int) -> Sketch<T> fails Problem {
+  claim if @has(id) { succeeds and @holds(id, result) } else { fails Problem.unknown_id(_) }
+
   @sketch_at(@position(id) else fail :unknown_id(id))
 }
 
 pub fn Collection.remove(edit self, id: Int) fails Problem {
+  claim if (old self).has(id) { succeeds } else { fails Problem.unknown_id(_) }
+  claim not @has(id) and @differs_only_at(id, old self)
+  claim if fails { identical(self, old self) }
+
   if not (@narrow.remove(id) or @wide.remove(id)) { fail :unknown_id(id) }
 }
 
 // Changes a stored sketch as `Mapping.update` would.
 pub fn Collection.update(edit self, id: Int, index: Int, change: T) fails Problem {
-  var sketch = @get(id)
-  @made_by.update(edit sketch, index, change)
-  @put(id, sketch)
+  claim if (old self).has(id) and updated((old self).get(id), index, change) returns plain {
+    succeeds and @holds(id, plain) and @differs_only_at(id, old self)
+  } else {
+    fails and identical(self, old self)
+  }
+
+  @put(id, updated(@get(id), index, change))
+}
+
+fn updated<T: Coordinate>(take sketch: Sketch<T>, index: Int, change: T) -> Sketch<T>
+    fails Problem {
+  var changed = sketch
+  changed.mapping().update(edit changed, index, change)
+  changed
 }
 
 // The `count` nearest to a query, or all of them if there are fewer, from the nearest out. Ties go
@@ -148,6 +196,8 @@ pub fn Collection.pairs_within(self, radius: F64, tolerance: F64? = none) -> Lis
 
 // The estimated distance to each sketch, by its position.
 fn Collection.distances_from(self, sketch: Sketch<T>) -> List<F64> {
+  require sketch.made_by == @made_by
+
   query = Query(sketch)
   var distances = List.filled(@count(), 0.0)
   @narrow.map_into(edit distances[..@narrow.count()], row => query.distance_to_narrow(row))
@@ -177,6 +227,8 @@ fn Collection.neighbors(
 }
 
 fn Collection.store(edit self, id: Int, packed: Packed<T>) {
+  require packed.size() == @made_by.output_size
+
   match packed {
     :narrow(numbers) => {
       _ = @wide.remove(id)
@@ -218,6 +270,7 @@ fn Collection.sketch_at(self, at: Size) -> Sketch<T> {
 
 inline fn Collection.distance_at(self, at: Size, query: Query<T>) -> F64 {
   require at < @count()
+  proved require query.values.size == @made_by.output_size
 
   if at < @narrow.count() { return query.distance_to_narrow(@narrow.row_at(at)) }
   query.distance_to_wide(@wide.row_at(at - @narrow.count()))

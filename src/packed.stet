@@ -17,7 +17,25 @@ pub Packed<T: Coordinate> is StandIn {
   }
 }
 
+// Whether these are exactly its numbers.
+internal spec fn Packed.holds(self, values: [T]) -> Bool {
+  match self {
+    :narrow(numbers) => are_widened(values, numbers)
+    :wide(own) => identical(own, values)
+  }
+}
+
+internal spec fn are_widened<T: Coordinate>(values: [T], numbers: [i16]) -> Bool {
+  numbers.size == values.size
+    and every row, number in numbers { identical(values[row], T.widened(number)) }
+}
+
 internal fn pack<T: Coordinate>(values: [T]) -> Packed<T> {
+  claim result.holds(values)
+  claim if T.is_whole and every value in values { value.whole().abs() <= 32_767 } {
+    result is :narrow(_)
+  }
+
   var numbers = List<i16>.filled(values.size, 0)
   for row, value in values { numbers[row] = value.narrowed() else return :wide(values) }
 
@@ -25,6 +43,8 @@ internal fn pack<T: Coordinate>(values: [T]) -> Packed<T> {
 }
 
 internal fn Packed.unpacked(self) -> List<T> {
+  claim @holds(result)
+
   match self {
     :narrow(numbers) => numbers.map(number => T.widened(number))
     :wide(values) => values

@@ -10,15 +10,20 @@ internal type Pages<N: Number> {
   rows_per_page: Size,
   pages: List<List<N>>,
 } where width >= 1 and rows_per_page >= 1
+  claim (@pages.size - 1) * @rows_per_page < @size <= @pages.size * @rows_per_page
+  claim @rows_per_page * @width <= 1 << 57
+  claim every page in @pages { page.size == @rows_per_page * @width }
 
 internal fn Pages.new(width: Size) -> Pages<N> {
   require width >= 1
+  claim result.width == width and result.size == 0
 
   Pages { width, size: 0, rows_per_page: few_numbers / width + 1, pages: [] }
 }
 
 internal inline fn Pages.row(self, at: Size) -> [N] {
   require at < @size
+  claim result.size == @width
 
   start = at % @rows_per_page * @width
   @pages[at / @rows_per_page][start..start + @width]
@@ -39,6 +44,8 @@ internal inline fn Pages.map_into(self, edit out: [F64], f: fn([N]) -> F64) {
 
 internal fn Pages.set(edit self, at: Size, row: [N]) {
   require at < @size, row.size == @width
+  claim @size == old @size and @width == old @width and identical(@row(at), row)
+  claim every other in 0..@size { other == at or identical(@row(other), (old self).row(other)) }
 
   start = at % @rows_per_page * @width
   @pages[at / @rows_per_page][start..start + @width].copy_from(row)
@@ -46,6 +53,8 @@ internal fn Pages.set(edit self, at: Size, row: [N]) {
 
 internal fn Pages.push(edit self, row: [N]) {
   require row.size == @width
+  claim @size == old @size + 1 and @width == old @width and identical(@row(@size - 1), row)
+  claim every other in 0..old @size { identical(@row(other), (old self).row(other)) }
 
   if @size % @rows_per_page == 0 { @pages.push(List<N>.filled(@rows_per_page * @width, 0)) }
   @size += 1
@@ -55,6 +64,10 @@ internal fn Pages.push(edit self, row: [N]) {
 // Moves the last row into the gap, and frees a page that's left empty.
 internal fn Pages.swap_remove(edit self, at: Size) {
   require at < @size
+  claim @size == old @size - 1 and @width == old @width
+  claim every other in 0..@size {
+    identical(@row(other), (old self).row(if other == at { @size } else { other }))
+  }
 
   @set(at, copy @row(@size - 1))
   @size -= 1

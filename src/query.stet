@@ -3,12 +3,20 @@
 
 import ./coordinate { Coordinate }
 import ./euclid
+import ./mapping { max_output_size }
 import ./packed { Packed, pack }
 import ./sketch { Sketch }
 
-internal type Query<T: Coordinate> { values: [T], packed: Packed<T>, weight: Size }
+internal type Query<T: Coordinate> {
+  internal readonly values: [T],
+  packed: Packed<T>,
+  weight: Size,
+}
+  claim @packed.size() == @values.size <= max_output_size
 
 internal fn Query.new(sketch: Sketch<T>) -> Query<T> {
+  claim result.values.size == sketch.values.size
+
   Query {
     values: sketch.values,
     packed: pack(sketch.values),
