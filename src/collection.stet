@@ -8,7 +8,7 @@ import ./packed { Packed, are_widened, pack }
 import ./problem { Problem }
 import ./query { Query }
 import ./rows { Rows }
-import ./search { Allowance, Neighbor, Pair }
+import ./search { Allowance, Neighbor, Pair, are_in_order, high_end, is_valid, low_end }
 import ./sketch { Sketch }
 
 // A call that's refused leaves a collection as it was.
@@ -65,6 +65,29 @@ pub spec fn Collection.holds(self, id: Int, sketch: Sketch<T>) -> Bool {
 pub spec fn Collection.differs_only_at(self, id: Int, before: Collection<T>) -> Bool {
   @made_by == before.made_by and every other: Int {
     other == id or (@narrow.keeps(other, before.narrow) and @wide.keeps(other, before.wide))
+  }
+}
+
+// The distance that a search estimates from a query to a stored sketch.
+pub spec fn Collection.estimate(self, query: Sketch<T>, id: Int) -> F64 {
+  if query.made_by != @made_by { return 0.0 }
+  if @narrow.position(id) is some(at) { return Query(query).distance_to_narrow(@narrow.row_at(at)) }
+  if @wide.position(id) is some(at) { return Query(query).distance_to_wide(@wide.row_at(at)) }
+  0.0
+}
+
+// Whether each of these is a stored sketch, with its estimate and that estimate's ends.
+pub spec fn Collection.has_neighbors(
+  self,
+  found: [Neighbor],
+  query: Sketch<T>,
+  tolerance: F64?,
+) -> Bool {
+  every neighbor in found {
+    @has(neighbor.id)
+      and identical(neighbor.distance, @estimate(query, neighbor.id))
+      and identical(neighbor.low, low_end(neighbor.distance, tolerance))
+      and identical(neighbor.high, high_end(neighbor.distance, tolerance))
   }
 }
 
@@ -143,6 +166,11 @@ pub fn Collection.nearest(
   count: Int,
   tolerance: F64? = none,
 ) -> List<Neighbor> fails Problem {
+  claim succeeds == (query.made_by == @made_by and is_valid(tolerance))
+  claim if query.made_by != @made_by { fails Problem.different_mappings }
+  claim if succeeds { @has_neighbors(result, query, tolerance) }
+  claim if succeeds { are_in_order(result) }
+
   if query.made_by != @made_by { fail :different_mappings }
   allowance = Allowance(tolerance)
   if count <= 0 { return [] }
@@ -161,6 +189,17 @@ pub fn Collection.within(
   radius: F64,
   tolerance: F64? = none,
 ) -> List<Neighbor> fails Problem {
+  claim succeeds == (query.made_by == @made_by and radius >= 0.0 and is_valid(tolerance))
+  claim if query.made_by != @made_by { fails Problem.different_mappings }
+  claim if succeeds { @has_neighbors(result, query, tolerance) }
+  claim if succeeds { are_in_order(result) }
+  claim if succeeds {
+    every id: Int {
+      result.any(found => found.id == id)
+        == (@has(id) and low_end(@estimate(query, id), tolerance) <= radius)
+    }
+  }
+
   if query.made_by != @made_by { fail :different_mappings }
   search.check_radius(radius)
   allowance = Allowance(tolerance)
@@ -172,6 +211,8 @@ pub fn Collection.within(
 // be within it.
 pub fn Collection.pairs_within(self, radius: F64, tolerance: F64? = none) -> List<Pair>
     fails Problem {
+  claim succeeds == (radius >= 0.0 and is_valid(tolerance))
+
   search.check_radius(radius)
   allowance = Allowance(tolerance)
 
@@ -197,6 +238,8 @@ pub fn Collection.pairs_within(self, radius: F64, tolerance: F64? = none) -> Lis
 // The estimated distance to each sketch, by its position.
 fn Collection.distances_from(self, sketch: Sketch<T>) -> List<F64> {
   require sketch.made_by == @made_by
+  claim result.size == @count()
+  claim every at, distance in result { identical(distance, @estimate(sketch, @id_at(at))) }
 
   query = Query(sketch)
   var distances = List.filled(@count(), 0.0)
@@ -213,16 +256,42 @@ fn Collection.neighbors(
   allowance: Allowance,
 ) -> List<Neighbor> {
   require distances.size == @count()
+  claim are_in_order(result)
+  claim every found in result {
+    @position(found.id) is some(at)
+      and identical(found.distance, distances[at])
+      and identical(found.low, allowance.low(found.distance))
+      and found.low <= radius
+      and identical(found.high, allowance.high(found.distance))
+  }
+
+  claim every at, distance in distances {
+    if allowance.low(distance) <= radius { result.any(found => found.id == @id_at(at)) }
+  }
 
   var found = List<Neighbor>()
   for at, distance in distances {
+    invariant every neighbor in found {
+      @position(neighbor.id) is some(place) and place < at and not neighbor.distance.is_nan()
+    }
+
+    invariant every later, b in found {
+      every a in found[..later] { a.id != b.id }
+    }
+
+    invariant every place in 0..at {
+      if allowance.low(distances[place]) <= radius {
+        found.any(neighbor => neighbor.id == @id_at(place))
+      }
+    }
+
     low = allowance.low(distance)
     if low <= radius {
       found.push(Neighbor { id: @id_at(at), distance, low, high: allowance.high(distance) })
     }
   }
 
-  found.sort_by(neighbor => (neighbor.distance, neighbor.id))
+  search.sort_neighbors(edit found)
   found
 }
 

@@ -25,21 +25,32 @@ internal inline fn Pages.row(self, at: Size) -> [N] {
   require at < @size
   claim result.size == @width
 
-  start = at % @rows_per_page * @width
-  @pages[at / @rows_per_page][start..start + @width]
+  @row_on(at / @rows_per_page, at % @rows_per_page)
 }
 
 // Gives each item of `out` the value of `f` for its row. It's quicker than `row`, which divides.
 internal inline fn Pages.map_into(self, edit out: [F64], f: fn([N]) -> F64) {
   require out.size == @size
 
-  for number, page in @pages {
-    first = number * @rows_per_page
-    for at in first..min(first + @rows_per_page, @size) {
-      start = (at - first) * @width
-      out[at] = f(page[start..start + @width])
+  for page in 0..@pages.size {
+    first = @first_on(page)
+    for place in 0..min(@rows_per_page, @size - first) {
+      out[first + place] = f(@row_on(page, place))
     }
   }
+}
+
+fn Pages.first_on(self, page: Size) -> Size {
+  require page < @pages.size
+
+  page * @rows_per_page
+}
+
+inline fn Pages.row_on(self, page: Size, place: Size) -> [N] {
+  require page < @pages.size, place < @rows_per_page
+
+  start = place * @width
+  @pages[page][start..start + @width]
 }
 
 internal fn Pages.set(edit self, at: Size, row: [N]) {

@@ -26,7 +26,7 @@ internal fn Rows.new(width: Size) -> Rows<N> {
   Rows { ids: Set(), pages: Pages<N>(width) }
 }
 
-internal fn Rows.count(self) -> Size { @ids.size }
+internal fn Rows.count(self) -> Size { @pages.size }
 
 internal fn Rows.ids(self) -> List<Int> { @ids.keys() }
 

@@ -11,6 +11,36 @@ pub data Neighbor { id: Int, distance: F64, low: F64, high: F64 }
 // Two stored sketches, with their estimated distance and its ends. The first id is the lower.
 pub data Pair { first_id: Int, second_id: Int, distance: F64, low: F64, high: F64 }
 
+pub spec fn is_valid(tolerance: F64?) -> Bool {
+  if tolerance is some(given) { 0.0 < given < 1.0 } else { true }
+}
+
+pub spec fn low_end(distance: F64, tolerance: F64?) -> F64 {
+  distance / (1.0 + (tolerance else 0.0))
+}
+
+pub spec fn high_end(distance: F64, tolerance: F64?) -> F64 {
+  distance / (1.0 - (tolerance else 0.0))
+}
+
+// Whether the nearest come first, and then the lower ids. So none comes twice.
+pub spec fn are_in_order(found: [Neighbor]) -> Bool {
+  every at, b in found {
+    every a in found[..at] {
+      a.distance < b.distance or (a.distance == b.distance and a.id < b.id)
+    }
+  }
+}
+
+pub spec fn are_pairs_in_order(found: [Pair]) -> Bool {
+  every at, b in found {
+    every a in found[..at] {
+      a.distance < b.distance
+        or (a.distance == b.distance and (a.first_id, a.second_id) < (b.first_id, b.second_id))
+    }
+  }
+}
+
 // The error that a search allows for. Without a tolerance it's 0, so both ends are the estimate.
 internal type Allowance { tolerance: F64 }
 
@@ -35,4 +65,14 @@ internal fn nth_least(distances: [F64], place: Int) -> F64 {
 
   if place > distances.size { return F64.infinity() }
   sorted.smallest(distances, place, (a, b) => a < b)[place - 1]
+}
+
+internal fn sort_neighbors(edit found: [Neighbor]) {
+  proved require every at, b in found {
+    not b.distance.is_nan() and every a in found[..at] { a.id != b.id }
+  }
+
+  claim is_permutation(found, old found) and are_in_order(found)
+
+  found.sort_with((a, b) => a.distance < b.distance or (a.distance == b.distance and a.id < b.id))
 }
