@@ -8,6 +8,7 @@ must terminate
 
 import ./shrink { Collection, Coordinate, Fit, Mapping, Sketch, Vector }
 import ./src/coordinate { are_within_limit, fits }
+import ./src/search { low_end }
 import ./src/vector { has_distinct_indexes, same_total }
 
 pub fn fit_whole(examples: [Vector<Int>], seed: Int, tolerance: F64) -> Fit {
@@ -249,4 +250,12 @@ pub fn use_collections(
 ) {
   use_collection(whole, 1, count, radius, tolerance)
   use_collection(floats, 1.0, count, radius, tolerance)
+}
+
+// If an estimate is within the tolerance, as `measure` would judge it, its low end is within any
+// radius that the true distance is clearly within. So neither search by radius leaves it out.
+pub proof fn low_end_is_safe(truth: F64, estimate: F64, tolerance: F64, radius: F64) {
+  require 1e-25 <= truth <= 1e25, 0.0 <= estimate <= 1e26, 0.0 < tolerance < 1.0
+  require estimate / truth - 1.0 <= tolerance, truth * 1.000_000_000_001 <= radius
+  claim low_end(estimate, tolerance) <= radius
 }

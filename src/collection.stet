@@ -1,5 +1,7 @@
 // Sketches of one mapping, kept under ids and searched by their estimated distances.
 
+part proofs/collection
+
 import bytes { Bytes }
 import json { Json }
 import ./coordinate { Coordinate }
@@ -8,7 +10,9 @@ import ./packed { Packed, are_widened, pack }
 import ./problem { Problem }
 import ./query { Query }
 import ./rows { Rows }
-import ./search { Allowance, Neighbor, Pair, are_in_order, high_end, is_valid, low_end }
+import ./search {
+  Allowance, Neighbor, Pair, are_in_order, are_pairs_in_order, high_end, is_valid, low_end,
+}
 import ./sketch { Sketch }
 
 // A call that's refused leaves a collection as it was.
@@ -212,15 +216,43 @@ pub fn Collection.within(
 pub fn Collection.pairs_within(self, radius: F64, tolerance: F64? = none) -> List<Pair>
     fails Problem {
   claim succeeds == (radius >= 0.0 and is_valid(tolerance))
+  claim if succeeds { are_pairs_in_order(result) }
+  claim if succeeds {
+    every pair in result {
+      pair.first_id < pair.second_id
+        and @has(pair.first_id)
+        and @has(pair.second_id)
+        and identical(pair.distance, @estimate(@get(pair.first_id), pair.second_id))
+        and identical(pair.low, low_end(pair.distance, tolerance))
+        and pair.low <= radius
+        and identical(pair.high, high_end(pair.distance, tolerance))
+    }
+  }
+
+  claim every a: Int {
+    every b: Int {
+      if succeeds
+          and a < b
+          and @has(a)
+          and @has(b)
+          and low_end(@estimate(@get(a), b), tolerance) <= radius {
+        result.any(pair => pair.first_id == a and pair.second_id == b)
+      }
+    }
+  }
 
   search.check_radius(radius)
   allowance = Allowance(tolerance)
 
   var found = List<Pair>()
   for first in 0..@count() {
+    invariant @has_paired(found, first, 0, radius, allowance)
+
     (first_id, sketch) = (@id_at(first), @sketch_at(first))
     query = Query(sketch)
     for second in 0..@count() {
+      invariant @has_paired(found, first, second, radius, allowance)
+
       second_id = @id_at(second)
       if second_id <= first_id { continue }
       distance = @distance_at(second, query)
@@ -231,7 +263,7 @@ pub fn Collection.pairs_within(self, radius: F64, tolerance: F64? = none) -> Lis
     }
   }
 
-  found.sort_by(pair => (pair.distance, pair.first_id, pair.second_id))
+  search.sort_pairs(edit found)
   found
 }
 

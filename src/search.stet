@@ -76,3 +76,17 @@ internal fn sort_neighbors(edit found: [Neighbor]) {
 
   found.sort_with((a, b) => a.distance < b.distance or (a.distance == b.distance and a.id < b.id))
 }
+
+internal fn sort_pairs(edit found: [Pair]) {
+  proved require every at, b in found {
+    not b.distance.is_nan()
+      and every a in found[..at] { a.first_id != b.first_id or a.second_id != b.second_id }
+  }
+
+  claim is_permutation(found, old found) and are_pairs_in_order(found)
+
+  found.sort_with(
+    (a, b) => a.distance < b.distance
+      or (a.distance == b.distance and (a.first_id, a.second_id) < (b.first_id, b.second_id))
+  )
+}
