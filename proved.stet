@@ -8,7 +8,7 @@ must terminate
 
 import ./shrink { Collection, Coordinate, Fit, Mapping, Sketch, Vector }
 import ./src/coordinate { are_within_limit, fits }
-import ./src/search { low_end }
+import ./src/search { high_end, low_end }
 import ./src/vector { has_distinct_indexes, same_total }
 
 pub fn fit_whole(examples: [Vector<Int>], seed: Int, tolerance: F64) -> Fit {
@@ -258,4 +258,11 @@ pub proof fn low_end_is_safe(truth: F64, estimate: F64, tolerance: F64, radius: 
   require 1e-25 <= truth <= 1e25, 0.0 <= estimate <= 1e26, 0.0 < tolerance < 1.0
   require estimate / truth - 1.0 <= tolerance, truth * 1.000_000_000_001 <= radius
   claim low_end(estimate, tolerance) <= radius
+}
+
+// Nor is its high end below a distance that the true one is clearly beyond.
+pub proof fn high_end_is_safe(truth: F64, estimate: F64, tolerance: F64) {
+  require 1e-25 <= truth <= 1e25, 0.0 <= estimate <= 1e26, 0.0 < tolerance <= 0.99
+  require 1.0 - estimate / truth <= tolerance
+  claim high_end(estimate, tolerance) * 1.000_000_000_001 >= truth
 }

@@ -174,6 +174,15 @@ pub fn Collection.nearest(
   claim if query.made_by != @made_by { fails Problem.different_mappings }
   claim if succeeds { @has_neighbors(result, query, tolerance) }
   claim if succeeds { are_in_order(result) }
+  claim if succeeds and (tolerance is none or count <= 0) { result.size <= max(count, 0) }
+  claim if succeeds and tolerance is not none and count >= 1 {
+    every id: Int {
+      result.any(found => found.id == id)
+        == (@has(id)
+          and low_end(@estimate(query, id), tolerance)
+            <= high_end(search.nth_least(@distances_from(query), count), tolerance))
+    }
+  }
 
   if query.made_by != @made_by { fail :different_mappings }
   allowance = Allowance(tolerance)
