@@ -179,8 +179,10 @@ pub fn Collection.nearest(
     every id: Int {
       result.any(found => found.id == id)
         == (@has(id)
-          and low_end(@estimate(query, id), tolerance)
-            <= high_end(search.nth_least(@distances_from(query), count), tolerance))
+          and low_end(@estimate(query, id), tolerance) <= high_end(
+            search.nth_least(@distances_from(query), count) else F64.infinity(),
+            tolerance,
+          ))
     }
   }
 
@@ -189,8 +191,13 @@ pub fn Collection.nearest(
   if count <= 0 { return [] }
 
   distances = @distances_from(query)
-  var found = @neighbors(distances, allowance.high(search.nth_least(distances, count)), allowance)
-  if tolerance is none { found.truncate(count) }
+  edge = search.nth_least(distances, count) else F64.infinity()
+  if tolerance is not none {
+    return @neighbors(distances, allowance.high(edge), allowance)
+  }
+
+  var found = @neighbors(distances, edge, allowance, @last_tied_id(distances, edge, count))
+  found.truncate(count)
   found
 }
 
@@ -289,12 +296,26 @@ fn Collection.distances_from(self, sketch: Sketch<T>) -> List<F64> {
   distances
 }
 
-// Those whose low end is within the radius, in order.
+// Of the sketches that tie at the edge, the highest id that could be among the `count` nearest.
+// All of them may tie, and sorting them would take longer than measuring them did.
+fn Collection.last_tied_id(self, distances: [F64], edge: F64, count: Int) -> Int {
+  require distances.size == @count(), count >= 1
+
+  var ids = List<Int>()
+  for at, distance in distances {
+    if distance == edge { ids.push(@id_at(at)) }
+  }
+
+  search.nth_least(ids, count) else Int.max_value()
+}
+
+// Those whose low end is within the radius, in order. At its very edge, they stop at `last_id`.
 fn Collection.neighbors(
   self,
   distances: [F64],
   radius: F64,
   allowance: Allowance,
+  last_id: Int = Int.max_value(),
 ) -> List<Neighbor> {
   require distances.size == @count()
   claim are_in_order(result)
@@ -307,7 +328,9 @@ fn Collection.neighbors(
   }
 
   claim every at, distance in distances {
-    if allowance.low(distance) <= radius { result.any(found => found.id == @id_at(at)) }
+    if allowance.low(distance) <= radius and @id_at(at) <= last_id {
+      result.any(found => found.id == @id_at(at))
+    }
   }
 
   var found = List<Neighbor>()
@@ -321,13 +344,13 @@ fn Collection.neighbors(
     }
 
     invariant every place in 0..at {
-      if allowance.low(distances[place]) <= radius {
+      if allowance.low(distances[place]) <= radius and @id_at(place) <= last_id {
         found.any(neighbor => neighbor.id == @id_at(place))
       }
     }
 
     low = allowance.low(distance)
-    if low <= radius {
+    if low < radius or (low == radius and @id_at(at) <= last_id) {
       found.push(Neighbor { id: @id_at(at), distance, low, high: allowance.high(distance) })
     }
   }

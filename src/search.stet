@@ -58,13 +58,12 @@ internal fn check_radius(radius: F64) fails Problem {
   if not (radius >= 0.0) { fail :bad_radius(radius) }
 }
 
-// The distance that a sort would put in this place, counting from 1. It's infinite if there are
-// fewer than that.
-internal fn nth_least(distances: [F64], place: Int) -> F64 {
+// The number that a sort would put in this place, counting from 1, or none if there are fewer.
+internal fn nth_least<N: Number>(numbers: [N], place: Int) -> N? {
   require place >= 1
 
-  if place > distances.size { return F64.infinity() }
-  sorted.smallest(distances, place, (a, b) => a < b)[place - 1]
+  if place > numbers.size { return none }
+  sorted.smallest(numbers, place, (a, b) => a < b)[place - 1]
 }
 
 internal fn sort_neighbors(edit found: [Neighbor]) {

@@ -21,6 +21,13 @@ test "each pair within a radius comes once, with its lower id first" {
   expect collection_of([(1, 10)]).pairs_within(F64.infinity()) == []
 }
 
+test "when all but one tie, the nearest are that one and the lowest ids" {
+  collection = collection_of([(8, 3), (2, -3), (9, 1), (6, 3), (-4, 3), (5, -3)])
+  count = each(0..=7)
+  expect collection.nearest(point(0), count).map(found => found.id)
+    == [9, -4, 2, 5, 6, 8].first_items(count)
+}
+
 test "a count or a radius may be extreme" {
   (collection, query) = (collection_of(five_points), point(10))
   expect collection.nearest(query, Int.max_value()).size == 5
