@@ -1,6 +1,6 @@
 # shrink
 
-A Stet package that maps long vectors to short ones, and roughly keeps the distances between them. You give it a seed, a tolerance and some examples. It chooses a random projection and a size, checks them on the examples, and returns a mapping that you can reuse.
+A Stet package that maps long vectors to short ones, and roughly keeps the distances between them. You give it a seed, a tolerance and some examples. It chooses a random projection and a size, checks them on the examples, and returns a mapping that you can reuse. A collection keeps the short vectors, and searches them for the nearest.
 
 Add it with `stet add DIR you/shrink`, where DIR is this folder.
 
@@ -49,6 +49,59 @@ Coordinates are `Int` or `F64`. A *sketch* is a projected vector. Every refusal 
 Mappings and sketches can be saved with `json` or `bytes`. A mapping is just its method, seed and two sizes, and a saved sketch includes them. Sketches of different mappings fail with `:different_mappings`.
 
 With floats, every coordinate shares a sketch's rounding. An update of 1e17 wipes out coordinates near 1, and taking it back doesn't restore them, so project the vector again after such a mistake.
+
+## Collections and searches
+
+```stet
+import you/shrink { Collection, Mapping, Vector }
+
+fn main() {
+  // So few outputs make the errors easy to see. For real data, get the mapping from `shrink.fit`.
+  mapping = Mapping(:signs, 1, 1000, 100)
+  var collection = Collection<Int>(mapping)
+  collection.put(1, mapping.project(Vector.sparse(1000, [(0, 30), (8, 40)])))
+  collection.put(2, mapping.project(Vector.sparse(1000, [(0, 51)])))
+  collection.put(3, mapping.project(Vector.sparse(1000, [(0, 90)])))
+
+  // Id 1 is truly 50 from zero, but it's estimated at 53.7, so a plain search loses it.
+  query = mapping.zero<Int>()
+  Console.print("{collection.within(query, 50.0).map(found => found.id)}")  // []
+
+  // With a tolerance, a search gives all that could be within the radius.
+  near = collection.within(query, 50.0, tolerance: 0.1)
+  Console.print("{near.map(found => found.id)}")  // [2, 1]
+  Console.print("{near[1].low.to_fixed(1)} to {near[1].high.to_fixed(1)}")  // 48.8 to 59.7
+
+  // Move id 3 next to id 2.
+  collection.update(3, 0, -38)
+  pair = collection.pairs_within(5.0, tolerance: 0.1)[0]
+  Console.print("{pair.first_id} and {pair.second_id} at {pair.distance}")  // 2 and 3 at 1
+}
+```
+
+| Call | What it does |
+|-|-|
+| `Collection<Int>(mapping)`, `Collection<F64>(mapping)` | Makes an empty collection |
+| `put(id, sketch)` | Keeps a sketch under any `Int`, in place of one that's there |
+| `get(id)`, `remove(id)`, `update(id, index, change)` | Returns, removes or updates a stored sketch. An absent id fails with `:unknown_id` |
+| `mapping()`, `count()`, `ids()` | Says what it holds. The ids are in rising order |
+| `nearest(query, count)` | Finds the `count` nearest to a sketch, or all if there are fewer |
+| `within(query, radius)` | Finds all within the radius, the edge included |
+| `pairs_within(radius)` | Finds each pair within the radius once, with its lower id first |
+
+A result is a `Neighbor`, with an `id`, or a `Pair`, with a `first_id` and a `second_id`. Its `distance` is exactly what `sketch.distance` gives. The nearest come first, and ties go to the lower id, and then to the lower second id. A radius may be 0 or infinite, and one that's negative or NaN fails with `:bad_radius`. Another mapping's sketch fails with `:different_mappings`, and a refused call changes nothing.
+
+**Each search also takes a `tolerance`,** t. An estimate e then has a `low` end of e / (1 + t) and a `high` end of e / (1 − t). Without one, both are e. A search by radius gives all whose low end is at most the radius. `nearest` gives all whose low end is at most the high end of the `count`-th nearest, which may be more than `count`.
+
+**Such a search leaves out nothing that's truly near, if the mapping keeps the distances concerned within that tolerance,** apart from rounding at the very edge. For `nearest`, those include the distances to the ones that only seem nearest. A search can't check this, since it never sees your vectors. It rests on the mapping's risk, which is described below, so fit with the same tolerance and a `vector_count` that covers both the stored vectors and the queries. Floats that differ only by rounding aren't covered by a fit.
+
+**The list can be long.** When all the distances are alike, as they are among unrelated vectors with many coordinates, nearly every sketch could be the nearest, and nearly all are returned. Check them against the original vectors, or fit a tighter tolerance.
+
+**Time.** There's no index. `nearest` and `within` take time in proportion to the number of sketches times the outputs, and `pairs_within` to the square of that number times the outputs. Each then sorts what it found. On small whole numbers, a search by a query is 2 to 5 times as fast as a loop over plain sketches, from 100 outputs up. On larger numbers and floats it does the loop's own arithmetic, and takes about as long. For 50,000 small sketches of 2,338 outputs, a query takes 12 ms, and all the pairs would take about five minutes. `put`, `get` and `update` each go through all of one sketch's numbers.
+
+**Memory.** A sketch of whole numbers that are all within 32,767 of zero takes 2 bytes an output, whatever it or the others once held, and any other takes 8. Each also takes about 30 bytes for its id, and the allocator adds a few percent. Those 50,000 peak at about 240 MiB. A search by a query needs up to 16 bytes for each sketch, beside its results.
+
+**Saving.** A collection is saved with `json` or `bytes`, with its mapping written once. Saving holds a second copy of its numbers while it runs, in the same compact form, and so may reading. A save fails to read if it repeats an id, or has a sketch or a mapping that wouldn't read by itself.
 
 ## How it chooses
 
@@ -117,9 +170,18 @@ That mapping still misses the risk. A sketch can't be converted, so to be rid of
 - A fit gives the first of its four sizes that passes that check, with your seed, and with your method or the one for that size and the mean number of nonzeros. Given a valid tolerance and risk, it fails only if none of the four saves something, is within the limit and passes. It tries no other size, though one might pass.
 - Projecting and updating never panic, so whole numbers never overflow in them. Nor can any other index or sum in the package's own code fail, short of measuring 2^63 distances, and every loop ends.
 
-**Where the proofs stop.** They're about `Int` and `F64`, and suppose that memory doesn't run out. Those about `measure` and `fit` take each `length()` and `distance()` as given, along with the planned size and the choice of method.
+**For a collection** of either kind:
+- `get` gives exactly the numbers that were put in, and `update` stores what `mapping.update` would make of them, or is refused just when that would be. A change to one id leaves the others as they were, and a refused call changes nothing.
+- `ids()` lists just the stored ids, in rising order, and `count()` is their number. An absent id is refused.
+- `put`, `nearest` and `within` refuse another mapping's sketch, even if the collection is empty. Beyond that, only a search's bad radius or tolerance makes them or `pairs_within` fail.
+- Each result of a search is a stored sketch or pair, with its estimate and both ends. It comes once, and in the order given above.
+- `within` and `pairs_within` give just those whose low end is at most the radius.
+- With a tolerance, `nearest` gives just those whose low end is at most the high end of the `count`-th least estimate. Finding that estimate is only tested, and so is which ones it gives without a tolerance.
+- If an estimate is within the tolerance, the true distance is between its ends, give or take one part in 1e12. That's for distances from 1e-25 to 1e25, and tolerances up to 0.99.
 
-`stet add` still lists about 60 "unproved guards", because it doesn't look at claims. They're the ones that the last point above rules out, and they also stay in your program as checks. `stet prove deps` repeats the proofs.
+**Where the proofs stop.** They're about `Int` and `F64`, and suppose that memory doesn't run out. Those about `measure` and `fit` take each `length()` and `distance()` as given, along with the planned size and the choice of method. Those about searches take the collection's own estimate for each two sketches as given.
+
+`stet add` still lists about 80 "unproved guards", because it doesn't look at claims. They're the ones that the last point under "For both" rules out, and they also stay in your program as checks. `stet prove deps` repeats the proofs.
 
 ## What's only tested
 
@@ -130,4 +192,6 @@ That mapping still misses the risk. A sketch can't be converted, so to be rid of
 - Which floats are accepted in the other cases: sparse entries that are out of order, and updates above 1e50.
 - Most of the reasons that refusals give, and that sketches have no `==`.
 - That a seed gives the numbers that it always has, and that what's saved, then or now, reads back.
-- A million coordinates, in test/million.stet, sketches at the limit on outputs, in test/largest.stet, and the example above in a new project, in test/user.sh.
+- That a search's estimates are exactly those of `distance`, that searches agree with a loop over plain sketches, and that they leave out no vector that's truly near. Saving a collection is only tested too, and its speed was measured by hand.
+- The memory of 50,000 stored sketches, in test/fifty_thousand.stet.
+- A million coordinates, in test/million.stet, sketches at the limit on outputs, in test/largest.stet, and the two examples above in a new project, in test/user.sh.

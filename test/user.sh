@@ -1,5 +1,5 @@
 #!/bin/sh
-# Adds the package to a new project, as a user would, releases and runs the README's example, and
+# Adds the package to a new project, as a user would, releases and runs the README's examples, and
 # tries a misuse.
 set -eu
 
@@ -10,14 +10,18 @@ cd "$project"
 
 mkdir src
 cp "$package/package.stet" .
-sed -n '/^```stet$/,/^```$/p' "$package/README.md" | grep -v '^```' > src/main.stet
 stet add "$package" you/shrink
-stet release
 
-# Each line that prints has its output in a comment.
-sed -n 's|.*Console.print.*  // ||p' src/main.stet > expected
-test -s expected
-out/main | diff expected -
+for example in 1 2; do
+  awk -v wanted="$example" '/^```/ { inside = /stet/ && ++seen == wanted; next } inside' \
+    "$package/README.md" > src/main.stet
+  stet release
+
+  # Each line that prints has its output in a comment.
+  sed -n 's|.*Console.print.*  // ||p' src/main.stet > expected
+  test -s expected
+  out/main | diff expected -
+done
 
 # `==` would answer for sketches of different mappings too, so a user mustn't have it.
 cat > src/main.stet <<'END'
