@@ -86,7 +86,9 @@ fn fit_from<T: Coordinate>(first_size: Int, examples: [Vector<T>], request: Requ
   claim succeeds == has_a_fit(examples, request, first_size)
   claim if succeeds { is_first_fit(examples, request, first_size, result.mapping) }
   claim if succeeds { keeps_distances(result.mapping, examples, request.tolerance) }
-  claim if succeeds { identical(result.distortion, measure(result.mapping, examples)) }
+  claim if succeeds {
+    identical(result.distortion, measure(result.mapping, examples))
+  }
 
   input_size = common_size(examples)
   mean_nonzeros = examples.sum(example => F64(example.nonzero_count)) / F64(examples.size)
