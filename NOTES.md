@@ -16,6 +16,8 @@ None.
 10. If the mapping keeps the distances concerned within my tolerance, a search with that tolerance never leaves out a vector or pair that's truly within the radius, or a vector truly among the n nearest, apart from rounding at the very edge.
 11. A collection gives back exactly what plain sketches would after the same changes, and a search gives exactly the estimates that they would. A refused call leaves the collection as it was.
 12. A collection, even an empty one, never takes in or is searched by a sketch of another mapping.
+13. After a merge, each id has exactly the numbers that adding its two plain sketches gives, or those of its only sketch, and there are no other ids.
+14. The collection that's merged in is never changed.
 
 ## Other rules that a user would notice
 - The magnitudes of a vector's coordinates may add up to at most 2^63 - 1 for Ints, or 1e307 for floats. Beyond that it's refused as `:too_large`, even if its projection would happen to fit. One update's change has the same limit.
@@ -32,3 +34,4 @@ None.
 - A search checks its query, radius and tolerance, in that order, even if it could find nothing. An update checks its id first.
 - An infinite estimate has infinite ends, so only an infinite radius reaches it, whatever the tolerance.
 - A collection is saved in rising order of id, however it was filled. A save in another order still reads.
+- A merge is refused whole if even one sum doesn't fit, or would be infinite. A collection of another mapping is refused first, even if either is empty.
