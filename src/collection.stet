@@ -161,6 +161,26 @@ fn updated<T: Coordinate>(take sketch: Sketch<T>, index: Int, change: T) -> Sket
   changed
 }
 
+// Adds each of another collection's sketches to the one under its id, or keeps a copy of it if
+// there's none. If any sum is too large, nothing is merged.
+pub fn Collection.merge(edit self, other: Collection<T>) fails Problem {
+  if other.made_by != @made_by { fail :different_mappings }
+
+  // The sums are all tried before any is stored. Keeping them would take a second copy, and a
+  // float's can't be undone.
+  for at in 0..other.count() { _ = @merged(other.id_at(at), other.sketch_at(at)) }
+  for at in 0..other.count() {
+    id = other.id_at(at)
+    @put(id, @merged(id, other.sketch_at(at)))
+  }
+}
+
+// What an id would hold once this sketch was merged into it.
+fn Collection.merged(self, id: Int, take sketch: Sketch<T>) -> Sketch<T> fails Problem {
+  at = @position(id) else return sketch
+  @sketch_at(at).plus(sketch)
+}
+
 // The `count` nearest to a query, or all of them if there are fewer, from the nearest out. Ties go
 // to the lower id. With a tolerance, it gives all that could be among the `count` truly nearest,
 // which may be more.

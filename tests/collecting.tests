@@ -47,7 +47,12 @@ test "another mapping's sketch and a bad update are refused, and change nothing"
 
 // There are few ids and amounts, so that steps often meet.
 type Pick = Int where 0 <= it < 8
-type Step = put(Pick, Pick, Pick) | remove(Pick) | update(Pick, Pick, Pick)
+
+type Step =
+  | put(Pick, Pick, Pick)
+  | remove(Pick)
+  | update(Pick, Pick, Pick)
+  | merge(List<(Pick, Pick, Pick)>)
 
 const ids = [0, 1, 2, -1, Int.min_value(), Int.max_value(), 1, 2]
 
@@ -74,11 +79,40 @@ fn compare_steps<T: Coordinate>(mapping: Mapping, amounts: [T; 8], steps: [Step]
           expect found == :unknown_id(ids[at])
         }
       }
+      :merge(entries) => {
+        var other = Collection<T>(mapping), other_plain = Map<Int, Sketch<T>>()
+        for (at, index, amount) in entries {
+          vector =
+            Vector.sparse(mapping.input_size, [(index % mapping.input_size, amounts[amount])])
+          other.put(ids[at], mapping.project(vector))
+          other_plain[ids[at]] = mapping.project(vector)
+        }
+
+        found = refusal(() => collection.merge(other))
+        expect found == refusal(() => { plain = merge_plain(plain, other_plain) })
+        expect_same(other, other_plain)
+      }
     }
 
-    expect collection.count() == plain.size and collection.ids() == plain.keys().sorted()
-    for id, sketch in plain { expect collection.get(id).unscaled() == sketch.unscaled() }
+    expect_same(collection, plain)
   }
+}
+
+fn merge_plain<T: Coordinate>(
+  a: Map<Int, Sketch<T>>,
+  b: Map<Int, Sketch<T>>,
+) -> Map<Int, Sketch<T>> {
+  var all = copy a
+  for id, sketch in b {
+    all[id] = if a.get(id) is some(own) { own.plus(sketch) } else { sketch }
+  }
+
+  all
+}
+
+fn expect_same<T: Coordinate>(collection: Collection<T>, plain: Map<Int, Sketch<T>>) {
+  expect collection.count() == plain.size and collection.ids() == plain.keys().sorted()
+  for id, sketch in plain { expect collection.get(id).unscaled() == sketch.unscaled() }
 }
 
 fn refusal(call: fn() fails shrink.Problem) -> shrink.Problem? {
