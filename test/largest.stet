@@ -45,6 +45,9 @@ fn try_collection() {
   ensure(back.nearest(a, 2)[1].distance == distance, "a search gives the plain estimate")
   ensure(back.within(b, distance).size == 2, "the edge is included")
   ensure(back.pairs_within(distance).map(pair => pair.distance) == [distance], "a pair is found")
+
+  collection.merge(back)
+  ensure(collection.get(2).unscaled() == b.plus(b).unscaled(), "a merged sketch is exact")
 }
 
 // A sketch of zeros, with nothing wrong but perhaps its size.
