@@ -225,6 +225,29 @@ fn put_and_get<T: Coordinate>(
   collection.get(id)
 }
 
+// After a merge, an id has what adding its two plain sketches gives, or else its only sketch.
+fn merge_and_get<T: Coordinate>(
+  edit totals: Collection<T>,
+  other: Collection<T>,
+  id: Int,
+) -> Sketch<T> {
+  claim if succeeds and not other.has(id) {
+    identical(result.unscaled(), (old totals).get(id).unscaled())
+  }
+
+  claim if succeeds and not (old totals).has(id) {
+    identical(result.unscaled(), other.get(id).unscaled())
+  }
+
+  claim if succeeds and (old totals).has(id) and other.has(id) {
+    (old totals).get(id).plus(other.get(id)) returns sum
+      and identical(result.unscaled(), sum.unscaled())
+  }
+
+  totals.merge(other)
+  totals.get(id)
+}
+
 fn use_collection<T: Coordinate>(
   sketch: Sketch<T>,
   change: T,
@@ -234,6 +257,7 @@ fn use_collection<T: Coordinate>(
 ) {
   var collection = Collection<T>(sketch.mapping())
   _ = put_and_get(edit collection, 1, sketch, 2, sketch, 0, change)
+  _ = merge_and_get(edit collection, Collection<T>(sketch.mapping()), 1)
   _ = collection.ids()
   _ = Collection<T>.from_stand_in(collection.stand_in())
   _ = collection.nearest(sketch, count, tolerance)
