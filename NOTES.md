@@ -34,4 +34,3 @@ None.
 - A search checks its query, radius and tolerance, in that order, even if it could find nothing. An update checks its id first.
 - An infinite estimate has infinite ends, so only an infinite radius reaches it, whatever the tolerance.
 - A collection is saved in rising order of id, however it was filled. A save in another order still reads.
-- A merge is refused whole if even one sum doesn't fit, or would be infinite. A collection of another mapping is refused first, even if either is empty.

@@ -76,6 +76,14 @@ fn main() {
   collection.update(3, 0, -38)
   pair = collection.pairs_within(5.0, tolerance: 0.1)[0]
   Console.print("{pair.first_id} and {pair.second_id} at {pair.distance}")  // 2 and 3 at 1
+
+  // Add a day's activity, for one known id and one new one.
+  var today = Collection<Int>(mapping)
+  today.put(2, mapping.project(Vector.sparse(1000, [(0, 9)])))
+  today.put(4, mapping.project(Vector.sparse(1000, [(0, 5)])))
+  collection.merge(today)
+  Console.print("{collection.ids()}")  // [1, 2, 3, 4]
+  Console.print("{collection.get(2).length()}")  // 60
 }
 ```
 
@@ -84,6 +92,7 @@ fn main() {
 | `Collection<Int>(mapping)`, `Collection<F64>(mapping)` | Makes an empty collection |
 | `put(id, sketch)` | Keeps a sketch under any `Int`, in place of one that's there |
 | `get(id)`, `remove(id)`, `update(id, index, change)` | Returns, removes or updates a stored sketch. An absent id fails with `:unknown_id` |
+| `merge(other)` | Adds another collection's sketches to those under the same ids, and copies in the rest |
 | `mapping()`, `count()`, `ids()` | Says what it holds. The ids are in rising order |
 | `nearest(query, count)` | Finds the `count` nearest to a sketch, or all if there are fewer |
 | `within(query, radius)` | Finds all within the radius, the edge included |
@@ -97,7 +106,9 @@ A result is a `Neighbor`, with an `id`, or a `Pair`, with a `first_id` and a `se
 
 **The list can be long.** When all the distances are alike, as they are among unrelated vectors with many coordinates, nearly every sketch could be the nearest, and nearly all are returned. Check them against the original vectors, or fit a tighter tolerance.
 
-**Time.** There's no index. `nearest` and `within` take time in proportion to the number of sketches times the outputs, and `pairs_within` to the square of that number times the outputs. Each then sorts what it found. On small whole numbers, a search by a query is 2 to 5 times as fast as a loop over plain sketches, from 100 outputs up. On larger numbers and floats it does the loop's own arithmetic, and takes about as long. For 50,000 small sketches of 2,338 outputs, a query takes 12 ms, and all the pairs would take about five minutes. `put`, `get` and `update` each go through all of one sketch's numbers.
+**A merge** changes your collection in place, and leaves the other as it was. An id stays even if its sum is all zeros. It fails with `:different_mappings` if the mappings differ, even if a collection is empty, and with `:too_large` if any sum wouldn't fit or would be infinite. Then nothing is merged, so you can deal with the cause and merge again without counting anything twice. It needs room for a few plain sketches, and no copy of either collection. Only for `totals.merge(totals)`, which doubles each sketch, does Stet copy the argument first.
+
+**Time.** There's no index. `nearest` and `within` take time in proportion to the number of sketches times the outputs, and `pairs_within` to the square of that number times the outputs. Each then sorts what it found. On small whole numbers, a search by a query is 2 to 5 times as fast as a loop over plain sketches, from 100 outputs up. On larger numbers and floats it does the loop's own arithmetic, and takes about as long. For 50,000 small sketches of 2,338 outputs, a query takes 12 ms, and all the pairs would take about five minutes. `put`, `get` and `update` each go through all of one sketch's numbers. `merge` takes time in proportion to the other collection's sketches times the outputs. It tries every sum before it stores any, so it takes up to twice as long as a loop of `get`, `plus` and `put`: 0.2 s for 25,000 small sketches of 2,338 outputs. As with `put`, a new id now and then makes the table of ids grow.
 
 **Memory.** A sketch of whole numbers that are all within 32,767 of zero takes 2 bytes an output, whatever it or the others once held, and any other takes 8. Each also takes about 30 bytes for its id, and the allocator adds a few percent. Those 50,000 peak at about 240 MiB. A search by a query needs up to 16 bytes for each sketch, beside its results.
 
@@ -172,6 +183,7 @@ That mapping still misses the risk. A sketch can't be converted, so to be rid of
 
 **For a collection** of either kind:
 - `get` gives exactly the numbers that were put in, and `update` stores what `mapping.update` would make of them, or is refused just when that would be. A change to one id leaves the others as they were, and a refused call changes nothing.
+- After a `merge`, each id has exactly the numbers that `plus` gives for its two sketches, or those of its only sketch, and there are no other ids. It's refused just when the mappings differ or a sum is too large, and then changes nothing. The other collection is only lent for reading, so the compiler rules out changing it.
 - `ids()` lists just the stored ids, in rising order, and `count()` is their number. An absent id is refused.
 - `put`, `nearest` and `within` refuse another mapping's sketch, even if the collection is empty. Beyond that, only a search's bad radius or tolerance makes them or `pairs_within` fail.
 - Each result of a search is a stored sketch or pair, with its estimate and both ends. It comes once, and in the order given above.
@@ -194,4 +206,5 @@ That mapping still misses the risk. A sketch can't be converted, so to be rid of
 - That a seed gives the numbers that it always has, and that what's saved, then or now, reads back.
 - That a search's estimates are exactly those of `distance`, that searches agree with a loop over plain sketches, and that they leave out no vector that's truly near. Saving a collection is only tested too, and its speed was measured by hand.
 - The memory of 50,000 stored sketches, in test/fifty_thousand.stet.
+- A merge's memory, and that its time doesn't follow the size of your collection, in test/nightly.stet.
 - A million coordinates, in test/million.stet, sketches at the limit on outputs, in test/largest.stet, and the two examples above in a new project, in test/user.sh.
