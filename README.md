@@ -160,7 +160,7 @@ That mapping still misses the risk. A sketch can't be converted, so to be rid of
 - A vector is accepted just when its magnitudes add up to at most 2^63 - 1, and any indexes are in range and distinct. A mapping projects every vector of its size.
 - The unscaled projection of a sum equals the sum of the projections, exactly.
 - The sparse and dense forms of a vector are accepted alike, and have the same projection.
-- That projection is the vector times a matrix that's defined apart from the code, by the method, the seed and the sizes alone.
+- A projection is the vector times a matrix that depends only on the method, the seed and the sizes. The proof has its own definition of that matrix.
 - The shuffle of `:shuffled_hadamard` sends no two coordinates to one place.
 - An update gives the projection of the changed vector. Given the mapping's own sketch and an index in range, it's refused just when an output wouldn't fit, or the change is -2^63.
 - Adding or subtracting two sketches of one mapping is exact, and is refused only if a number wouldn't fit.
@@ -178,22 +178,24 @@ That mapping still misses the risk. A sketch can't be converted, so to be rid of
 - Making a mapping fails just when it would have no outputs, save nothing or exceed that limit, and a fitted one is always shorter than the examples.
 - `measure` reports the lowest and the highest ratio of estimated to true distance, over every two examples and each one and zero. It leaves out just the distances of 0 and those between floats that count as equal, and fails only if that's all of them, or an example has another size.
 - A fit reports what `measure` gives for its mapping, and none of those distances is off by more than the tolerance. That holds because the fit checks it on every call.
-- A fit gives the first of its four sizes that passes that check, with your seed, and with your method or the one for that size and the mean number of nonzeros. Given a valid tolerance and risk, it fails only if none of the four saves something, is within the limit and passes. It tries no other size, though one might pass.
+- A fit gives the first of its four sizes that passes that check. It uses your seed, and your method if you gave one. Given a valid tolerance and risk, it fails only if each of the four saves nothing, is beyond the limit or fails the check. It tries no other size, though one might pass.
 - Projecting and updating never panic, so whole numbers never overflow in them. Nor can any other index or sum in the package's own code fail, short of measuring 2^63 distances, and every loop ends.
 
 **For a collection** of either kind:
-- `get` gives exactly the numbers that were put in, and `update` stores what `mapping.update` would make of them, or is refused just when that would be. A change to one id leaves the others as they were, and a refused call changes nothing.
-- After a `merge`, each id has exactly the numbers that `plus` gives for its two sketches, or those of its only sketch, and there are no other ids. It's refused just when the mappings differ or a sum is too large, and then changes nothing. The other collection is only lent for reading, so the compiler rules out changing it.
+- `get` gives exactly the numbers that were put in. A change to one id leaves the others as they were, and a refused call changes nothing.
+- `update` should change a stored sketch as `mapping.update` would, and be refused just when that would be. It's proved to leave the other ids alone, but the numbers that it stores, and when it refuses, are only tested.
+- After a `merge`, each id has exactly the numbers that `plus` gives for its two sketches, or those of its only sketch, and there are no other ids. It's refused just when the mappings differ or a sum is too large, and then changes nothing. The compiler rules out any change to the other collection.
 - `ids()` lists just the stored ids, in rising order, and `count()` is their number. An absent id is refused.
-- `put`, `nearest` and `within` refuse another mapping's sketch, even if the collection is empty. Beyond that, only a search's bad radius or tolerance makes them or `pairs_within` fail.
-- Each result of a search is a stored sketch or pair, with its estimate and both ends. It comes once, and in the order given above.
+- `put`, `nearest` and `within` refuse another mapping's sketch, even if the collection is empty. Otherwise `put` never fails, and a search fails only for a bad radius or tolerance.
+- Each result of a search is a stored sketch or pair, with its estimate and both ends. It comes once, with the nearest first and ties by id.
 - `within` and `pairs_within` give just those whose low end is at most the radius.
-- With a tolerance, `nearest` gives just those whose low end is at most the high end of the `count`-th least estimate. Finding that estimate is only tested, and so is which ones it gives without a tolerance.
+- Without a tolerance, `nearest` gives at most `count`. That it gives that many, and that they're the nearest, is only tested.
+- With a tolerance, `nearest` gives just those whose low end is at most the high end of the `count`-th nearest. Finding the `count`-th nearest is only tested.
 - If an estimate is within the tolerance, the true distance is between its ends, give or take one part in 1e12. That's for distances from 1e-25 to 1e25, and tolerances up to 0.99.
 
-**Where the proofs stop.** They're about `Int` and `F64`, and suppose that memory doesn't run out. Those about `measure` and `fit` take each `length()` and `distance()` as given, along with the planned size and the choice of method. Those about searches take the collection's own estimate for each two sketches as given.
+**Where the proofs stop.** They're about `Int` and `F64`, and suppose that memory doesn't run out. None of them says that distances are kept among vectors that weren't a fit's examples, which is a matter of the risk. The rules about `measure`, `fit` and searches are proved for the lengths, distances and estimates that the package works out. That it works those out correctly is only tested, as are a fit's planned size and its choice of method.
 
-`stet add` still lists about 80 "unproved guards", because it doesn't look at claims. They're the ones that the last point under "For both" rules out, and they also stay in your program as checks. `stet prove deps` repeats the proofs.
+`stet add` still lists about 80 "unproved guards", because it doesn't look at claims. They're the indexes and sums that are proved above never to fail, and they also stay in your program as checks. `stet prove deps` repeats the proofs.
 
 ## What's only tested
 
