@@ -16,6 +16,7 @@ pub type Problem =
   | too_distorted(worst: F64)
   | unknown_id(Int)
   | bad_radius(F64)
+  | too_alike(first: Int, second: Int)
 
 Problem is Shown {
   fn text(self) -> Text {
@@ -38,6 +39,7 @@ Problem is Shown {
         "the examples' distances were still off by {worst} at the largest size that was tried"
       :unknown_id(id) => "there's no sketch with the id {id}"
       :bad_radius(radius) => "the radius has to be 0 or more, not {radius}"
+      :too_alike(first, second) => "too many pairs of examples differ yet count as equal, such as examples {first} and {second}; a huge shared coordinate can cause this"
     }
   }
 }

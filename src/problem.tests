@@ -5,3 +5,6 @@ test "a message doesn't mix up its two numbers" {
     == "9 outputs would save nothing on vectors of 5 coordinates"
   expect "{Problem.too_many_outputs(9, 5)}" == "9 outputs are more than the limit of 5"
 }
+
+expect "{Problem.too_alike(3, 7)}"
+  == "too many pairs of examples differ yet count as equal, such as examples 3 and 7; a huge shared coordinate can cause this"

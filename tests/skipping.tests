@@ -1,0 +1,52 @@
+// A pair is skipped if its two examples differ, yet count as equal.
+
+import shrink { Mapping, Vector }
+
+// Twenty examples that are 92 to 139 apart, of which the first `marked_count` share a marker.
+fn marked_examples(marker: F64, marked_count: Size) -> List<Vector<F64>> {
+  List.filled_by(20, n => {
+    var values = List.filled_by(100_000, at => F64(at * (n + 1) % 101) / 100.0)
+    if n < marked_count { values[0] = marker }
+    Vector.dense(values)
+  })
+}
+
+test "a fit fails if a huge shared coordinate hides the examples' distances" {
+  set_time_limit(120s)
+  (marker, marked_count) = each((1e20, 20), (1e17, 20), (1e20, 16))
+  expect shrink.fit(marked_examples(marker, marked_count), 1, 0.1) fails :too_alike(a, b)
+    and 0 <= a < b < marked_count
+}
+
+test "a fit passes if it measures at least as many distances as it skips pairs" {
+  set_time_limit(120s)
+  (marker, marked_count, distance_count) = each((1e13, 20, 210), (0.0, 20, 210), (1e20, 15, 105))
+  fit = shrink.fit(marked_examples(marker, marked_count), 1, 0.1)
+  expect fit.mapping == Mapping(:shuffled_hadamard, 1, 100_000, 1351)
+  expect fit.distortion.distance_count == distance_count
+}
+
+fn beside<T: shrink.Coordinate>(huge: T, values: [T]) -> List<Vector<T>> {
+  values.map(value => Vector.sparse(1_000_000, [(0, huge), (1, value)]))
+}
+
+test "three examples that count as equal can be fitted, and four can only be measured" {
+  fit = shrink.fit(beside(1e20, [1.0, 2.0, 3.0]), 1, 0.1)
+  expect fit.distortion.distance_count == 3
+
+  four = beside(1e20, [1.0, 2.0, 3.0, 4.0])
+  expect shrink.fit(four, 1, 0.1) fails :too_alike(_, _)
+  expect shrink.measure(fit.mapping, four).distance_count == 4
+}
+
+test "copies aren't skipped, and nor are whole numbers" {
+  expect shrink.fit(beside(1e20, List.filled(20, 1.0)), 1, 0.1).distortion.distance_count == 20
+  whole = beside<Int>(1_000_000_000_000_000_000, [1, 2, 3, 4])
+  expect shrink.fit(whole, 1, 0.1).distortion.distance_count == 10
+}
+
+test "a fit that fails for another reason still gives that one" {
+  alike = beside(1e20, [1.0, 2.0, 3.0, 4.0])
+  expect shrink.fit(alike, 1, 0.001) fails :saves_nothing(_, _)
+  expect shrink.fit(alike + [Vector.sparse(9, [(0, 1.0)])], 1, 0.1) fails :wrong_size(_, _)
+}
