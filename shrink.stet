@@ -54,6 +54,10 @@ pub fn fit<T: Coordinate>(
     distortion.keeps_distances(result.mapping, examples, tolerance)
   }
 
+  claim if succeeds {
+    distortion.skipped_count(examples) <= distortion.measured_count(examples)
+  }
+
   // It gives the first of four sizes that's enough, and fails only if there's none.
   spec request = fitting.Request { seed, tolerance, vector_count, risk, method }
   claim if size_for(tolerance, max(vector_count, examples.size), risk) returns planned {

@@ -40,7 +40,32 @@ pub spec fn is_measured<T: Coordinate>(examples: [Vector<T>], a: Int, b: Int) ->
   distance != 0.0 and not (distance * 1e12 <= max(examples[a].length(), examples[b].length()))
 }
 
-// The estimate of that distance that a user would get from their sketches, divided by it.
+// Whether the two examples differ, yet count as equal.
+pub spec fn is_skipped<T: Coordinate>(examples: [Vector<T>], a: Int, b: Int) -> Bool {
+  0 <= b < a < examples.size
+    and true_distance(examples, a, b) != 0.0
+    and not is_measured(examples, a, b)
+}
+
+// How many distances are measured, those to zero included.
+pub spec fn measured_count<T: Coordinate>(examples: [Vector<T>]) -> Int {
+  range_list(0, examples.size).sum(a => measured_from(examples, a, a + 1))
+}
+
+pub spec fn skipped_count<T: Coordinate>(examples: [Vector<T>]) -> Int {
+  range_list(0, examples.size).sum(a => skipped_from(examples, a, a))
+}
+
+// These two count from example `a` to those before `end`.
+spec fn measured_from<T: Coordinate>(examples: [Vector<T>], a: Int, end: Int) -> Int {
+  range_list(0, end).count(b => 0 <= b <= a < examples.size and is_measured(examples, a, b))
+}
+
+spec fn skipped_from<T: Coordinate>(examples: [Vector<T>], a: Int, end: Int) -> Int {
+  range_list(0, end).count(b => is_skipped(examples, a, b))
+}
+
+// The estimate of a distance that a user would get from their sketches, divided by it.
 pub spec fn ratio_of<T: Coordinate>(
   mapping: Mapping,
   examples: [Vector<T>],

@@ -50,3 +50,32 @@ test "a fit that fails for another reason still gives that one" {
   expect shrink.fit(alike, 1, 0.001) fails :saves_nothing(_, _)
   expect shrink.fit(alike + [Vector.sparse(9, [(0, 1.0)])], 1, 0.1) fails :wrong_size(_, _)
 }
+
+// Each is whether an example has a huge marker, and its other coordinate.
+type Recipes = List<(Bool, u8)> where it.size <= 8
+
+test "examples can be fitted unless more pairs are skipped than distances measured" (
+  recipes: Recipes,
+  are_marked: Bool,
+) {
+  // Many that are alike are seldom drawn, so four are added.
+  points = recipes.map(((is_marked, value)) => (is_marked, F64(value % 6)))
+    + List.filled_by(4, value => (are_marked, F64(value)))
+  var skipped = List<(Int, Int)>(), measured = points.count(point => point != (false, 0.0))
+  for b, point in points {
+    for a, other in points[..b] {
+      if other == point { continue }
+      if point.0 and other.0 { skipped.push((a, b)) } else { measured += 1 }
+    }
+  }
+
+  examples = points.map(((is_marked, value)) => Vector.sparse(9999, [
+    (0, if is_marked { 1e20 } else { 0.0 }),
+    (1, value),
+  ]))
+  if skipped.size > measured {
+    expect shrink.fit(examples, 1, 0.3) fails :too_alike(a, b) and skipped.has((a, b))
+  } else {
+    expect shrink.fit(examples, 1, 0.3).distortion.distance_count == measured
+  }
+}
