@@ -18,6 +18,7 @@ None.
 12. A collection, even an empty one, never takes in or is searched by a sketch of another mapping.
 13. After a merge, each id has exactly the numbers that adding its two plain sketches gives, or those of its only sketch, and there are no other ids.
 14. The collection that's merged in is never changed.
+15. A fit never succeeds after skipping more pairs than it measured distances. A pair is skipped if its two examples differ, yet count as equal.
 
 ## Other rules that a user would notice
 - The magnitudes of a vector's coordinates may add up to at most 2^63 - 1 for Ints, or 1e307 for floats. Beyond that it's refused as `:too_large`, even if its projection would happen to fit. One update's change has the same limit.
@@ -27,6 +28,7 @@ None.
 - A fit needs an example that isn't all zeros.
 - A `vector_count` below the number of examples counts as that number.
 - A fit always uses the seed that it's given. When it tries a larger size, it chooses the method again, unless one was given.
+- `:too_alike` names the last skipped pair, with its lower position first.
 - Rounding can still distort two float examples that are just too far apart to count as equal, if they differ in a great many coordinates. They're measured, so the fit may grow or fail.
 - A sketch's length or distance is infinite if the estimate is beyond the largest float, which takes sums or updates.
 - Sketches have no `==` outside the package. Compare their `unscaled()` numbers, or use `distance`.

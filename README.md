@@ -142,6 +142,8 @@ A result is a `Neighbor`, with an `id`, or a `Pair`, with a `first_id` and a `se
 
 **Two examples that count as equal** aren't measured against each other by `fit` or `measure`, and aren't in `distance_count`. Each is still measured against zero and the other examples. Floats count as equal when their distance is at most 1e-12 times the length of the longer one, as with 0.1 + 0.2 and 0.3. Whole numbers count as equal only when they are. `distance` makes no such allowance.
 
+**A fit that checks too little** fails with `:too_alike`. A pair is *skipped* if its two examples differ, yet count as equal, and a fit that would otherwise succeed fails if it skips more pairs than it measures distances, those to zero included. The problem has the positions of one skipped pair, counting from 0. A huge coordinate that the examples share, such as 1e20 for missing data, can cause this, so take it out of all your vectors. **A fit that skips fewer, or just as many, still passes, and says nothing about those pairs,** whose estimates may be far off, or 0. `measure` never fails for this.
+
 **A size that saves nothing,** because it isn't below the number of coordinates, fails with `:saves_nothing`. A very sparse vector may still take less room than its sketch does, and `fit.beats_sparse_form()` is then false.
 
 **A mapping has at most 16,777,216 outputs.** A sketch takes 8 bytes for each, which is 128 MiB at the limit, and `fit` and `measure` hold one for each example. While it runs, a projection there needs 1,152 MiB more with `:shuffled_hadamard`, and 640 MiB more with `:hadamard`. Making a larger mapping fails with `:too_many_outputs`, and so does a fit that reaches such a size, unless it also saves nothing. A saved mapping or sketch beyond the limit fails to read, whichever version wrote it. A tenth of the tolerance takes about 100 times the outputs, and `size_for` gives the size even if it's beyond the limit.
@@ -176,9 +178,10 @@ That mapping still misses the risk. A sketch can't be converted, so to be rid of
 - `scaled()` is each unscaled number times the mapping's `scale()`.
 - No mapping or sketch has more than 16,777,216 outputs. For one that's read from a save, that's checked on every read.
 - Making a mapping fails just when it would have no outputs, save nothing or exceed that limit, and a fitted one is always shorter than the examples.
-- `measure` reports the lowest and the highest ratio of estimated to true distance, over every two examples and each one and zero. It leaves out just the distances of 0 and those between floats that count as equal, and fails only if that's all of them, or an example has another size.
+- `measure` reports the lowest and the highest ratio of estimated to true distance, over every two examples and each one and zero. It leaves out just the distances of 0 and those between floats that count as equal, and `distance_count` is the number of the rest. It fails only if that's all of them, or an example has another size.
 - A fit reports what `measure` gives for its mapping, and none of those distances is off by more than the tolerance. That holds because the fit checks it on every call.
-- A fit gives the first of its four sizes that passes that check. It uses your seed, and your method if you gave one. Given a valid tolerance and risk, it fails only if each of the four saves nothing, is beyond the limit or fails the check. It tries no other size, though one might pass.
+- A fit never succeeds after skipping more pairs than it measured distances. If that's all that stops it, it fails with `:too_alike`, and names a pair that it skipped.
+- A fit gives the first of its four sizes that passes that check. It uses your seed, and your method if you gave one. Given a valid tolerance and risk, it fails only for skipping too many pairs, or if each of the four saves nothing, is beyond the limit or fails the check. It tries no other size, though one might pass.
 - Projecting and updating never panic, so whole numbers never overflow in them. Nor can any other index or sum in the package's own code fail, short of measuring 2^63 distances, and every loop ends.
 
 **For a collection** of either kind:
@@ -201,7 +204,7 @@ That mapping still misses the risk. A sketch can't be converted, so to be rid of
 
 - That the matrices agree with a slow model, and keep one vector's length over hundreds of seeds. All but `:hadamard` are also tried on all the distances among 100 vectors, and the method for dense data on patches of drawn shapes and places. slow/pictures.stet has the 1,000 versions of a picture, and takes five minutes: `stet build slow/pictures.stet -o tmp/pictures && tmp/pictures`. The size formula, the choice of method and `scale()` are only tested too.
 - That `length()` and `distance()` are the Euclidean ones, for vectors and sketches, and that only equal vectors are at a distance of 0.
-- `distance_count`, the `mean_nonzeros` that a fit reports, and `beats_sparse_form()`.
+- The `mean_nonzeros` that a fit reports, and `beats_sparse_form()`.
 - What projecting and updating floats gives: that it's finite, and that the two forms give the same bits. Their sums and updates are only right up to rounding.
 - Which floats are accepted in the other cases: sparse entries that are out of order, and updates above 1e50.
 - Most of the reasons that refusals give, and that sketches have no `==`.

@@ -28,11 +28,12 @@ pub type Pair = search.Pair
 pub const default_risk = 0.01
 
 // Chooses a mapping that keeps the distances among the examples, and their lengths, within
-// `tolerance`: 0.1 allows 90% to 110%. It leaves out the pairs that `measure` does. If the examples
-// are a sample, give `vector_count`, the number of vectors that you'll compare in all. The method
-// follows how sparse they are, unless you give one. `risk` is the chance that those other vectors
-// miss the tolerance. That's a theorem for `:signs`, and `:hadamard` can miss far more often.
-// README.md says what's known of each method.
+// `tolerance`: 0.1 allows 90% to 110%. It leaves out the pairs that `measure` does, and fails if
+// more of those differ than it measures distances. If the examples are a sample, give
+// `vector_count`, the number of vectors that you'll compare in all. The method follows how sparse
+// they are, unless you give one. `risk` is the chance that those other vectors miss the tolerance.
+// That's a theorem for `:signs`, and `:hadamard` can miss far more often. README.md says what's
+// known of each method.
 pub fn fit<T: Coordinate>(
   examples: [Vector<T>],
   seed: Int,
@@ -58,10 +59,13 @@ pub fn fit<T: Coordinate>(
     distortion.skipped_count(examples) <= distortion.measured_count(examples)
   }
 
-  // It gives the first of four sizes that's enough, and fails only if there's none.
+  // It gives the first of four sizes that's enough, and fails only if there's none, or if it
+  // skips too many pairs.
   spec request = fitting.Request { seed, tolerance, vector_count, risk, method }
   claim if size_for(tolerance, max(vector_count, examples.size), risk) returns planned {
-    succeeds == fitting.has_a_fit(examples, request, planned)
+    succeeds
+        == (fitting.has_a_fit(examples, request, planned)
+          and distortion.skipped_count(examples) <= distortion.measured_count(examples))
       and if succeeds {
         fitting.is_first_fit(examples, request, planned, result.mapping)
       }

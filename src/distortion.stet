@@ -10,6 +10,9 @@ import ./vector { Vector }
 // Each ratio is an estimated distance divided by the true one, so 1 is perfect.
 pub data Distortion { lowest_ratio: F64, highest_ratio: F64, distance_count: Int }
 
+// A distortion, and what it says nothing about: the pairs that differ, yet count as equal.
+internal data Survey { distortion: Distortion, skipped_count: Int, skipped_pair: (Int, Int) }
+
 // The largest relative error, in either direction.
 pub fn Distortion.worst(self) -> F64 {
   claim is_same(result, 1.0 - @lowest_ratio) or is_same(result, @highest_ratio - 1.0)
@@ -144,15 +147,41 @@ pub fn measure<T: Coordinate>(mapping: Mapping, examples: [Vector<T>]) -> Distor
     result.highest_ratio == 0.0 or has_ratio(mapping, examples, result.highest_ratio)
   }
 
+  claim if succeeds { result.distance_count == measured_count(examples) }
+
+  survey(mapping, examples).distortion
+}
+
+// Does the work of `measure`, and also counts the pairs that it skips, and gives the last of them.
+internal fn survey<T: Coordinate>(mapping: Mapping, examples: [Vector<T>]) -> Survey fails Problem {
+  claim succeeds == can_measure(examples, mapping.input_size)
+  claim if succeeds {
+    result.distortion.has_recorded(mapping, examples, examples.size, 0)
+  }
+
+  claim if succeeds { result.distortion.distance_count == measured_count(examples) }
+  claim if succeeds { result.skipped_count == skipped_count(examples) }
+  claim if succeeds and result.skipped_count > 0 {
+    is_skipped(examples, result.skipped_pair.1, result.skipped_pair.0)
+  }
+
   sketches = examples.map(example => mapping.project(example))
   lengths = examples.map(example => example.length())
   var seen = Distortion { lowest_ratio: F64.infinity(), highest_ratio: 0.0, distance_count: 0 }
+  var skipped = 0, skipped_pair = (0, 0)
 
   for at, example in examples {
     invariant seen.has_recorded(mapping, examples, at, 0)
+    invariant seen.distance_count == range_list(0, at).sum(a => measured_from(examples, a, a + 1))
+    invariant skipped == range_list(0, at).sum(a => skipped_from(examples, a, a))
+    invariant skipped == 0 or is_skipped(examples, skipped_pair.1, skipped_pair.0)
 
+    spec (measured_before, skipped_before) = (seen.distance_count, skipped)
     for other in 0..at {
       invariant seen.has_recorded(mapping, examples, at, other)
+      invariant seen.distance_count == measured_before + measured_from(examples, at, other)
+      invariant skipped == skipped_before + skipped_from(examples, at, other)
+      invariant skipped == 0 or is_skipped(examples, skipped_pair.1, skipped_pair.0)
 
       (estimate, distance) =
         (sketches[at].distance(sketches[other]), example.distance(examples[other]))
@@ -161,7 +190,12 @@ pub fn measure<T: Coordinate>(mapping: Mapping, examples: [Vector<T>]) -> Distor
 
       // So the pairs that are recorded are those that the claims call measured.
       prove is_measured(examples, at, other) == (distance != 0.0 and not is_close)
-      if not is_close { seen.record(estimate, distance) }
+      if not is_close {
+        seen.record(estimate, distance)
+      } else if distance != 0.0 {
+        skipped += 1
+        skipped_pair = (other, at)
+      }
     }
 
     (estimate, length) = (sketches[at].length(), lengths[at])
@@ -170,7 +204,7 @@ pub fn measure<T: Coordinate>(mapping: Mapping, examples: [Vector<T>]) -> Distor
   }
 
   if seen.distance_count == 0 { fail :nothing_to_measure }
-  seen
+  Survey { distortion: seen, skipped_count: skipped, skipped_pair }
 }
 
 // A sketch of floats is rounded in proportion to its vector's length, so no size would keep a

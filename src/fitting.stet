@@ -1,7 +1,10 @@
 // Finds a mapping that's within a tolerance on some examples.
 
 import ./coordinate { Coordinate }
-import ./distortion { Distortion, can_measure, keeps_distances, measure }
+import ./distortion {
+  Distortion, can_measure, is_skipped, keeps_distances, measure, measured_count, skipped_count,
+  survey,
+}
 import ./mapping { Mapping, Method }
 import ./planning
 import ./problem { Problem }
@@ -83,7 +86,13 @@ pub fn fit<T: Coordinate>(examples: [Vector<T>], request: Request) -> Fit fails 
 fn fit_from<T: Coordinate>(first_size: Int, examples: [Vector<T>], request: Request) -> Fit
     fails Problem {
   require first_size >= 1
-  claim succeeds == has_a_fit(examples, request, first_size)
+  claim succeeds
+    == (has_a_fit(examples, request, first_size)
+      and skipped_count(examples) <= measured_count(examples))
+  claim if has_a_fit(examples, request, first_size) and fails {
+    fails Problem.too_alike(first, second) and is_skipped(examples, second, first)
+  }
+
   claim if succeeds { is_first_fit(examples, request, first_size, result.mapping) }
   claim if succeeds { keeps_distances(result.mapping, examples, request.tolerance) }
   claim if succeeds {
@@ -104,9 +113,17 @@ fn fit_from<T: Coordinate>(first_size: Int, examples: [Vector<T>], request: Requ
 
     method = request.method else planning.method_for(mean_nonzeros, input_size, size)
     mapping = Mapping(method, request.seed, input_size, size)
-    distortion = measure(mapping, examples)
-    worst = distortion.worst()
-    if worst <= request.tolerance { return Fit { mapping, distortion, mean_nonzeros } }
+    found = survey(mapping, examples)
+    worst = found.distortion.worst()
+    if worst <= request.tolerance {
+      // Every size skips the same pairs, so a larger one wouldn't help.
+      if found.skipped_count > found.distortion.distance_count {
+        fail :too_alike(found.skipped_pair.0, found.skipped_pair.1)
+      }
+
+      return Fit { mapping, distortion: found.distortion, mean_nonzeros }
+    }
+
     size += size.ceil_div(2)
   }
 
