@@ -1,6 +1,7 @@
 // Hashing's risk, on vectors that differ only in where a single 1 is.
 
 import shrink { Mapping, Method, Vector }
+import ./model
 
 // It has a 1 at `index` and at each of the last 40, which are enough for a fit to choose hashing.
 fn tagged(size: Size, index: Int) -> Vector<Int> {
@@ -37,4 +38,58 @@ test "hashing gets more outputs just where it needs them, and signs never do" {
 
   expect shrink.fit(ten_tagged(size), 66, tolerance, count, method: :signs).mapping
     == Mapping(:signs, 66, size, usual)
+}
+
+// The sizes are so small that misses can be counted. The limit is four standard errors.
+test "real mappings miss as often as the model says" {
+  (size, tolerance) = each((16, 0.1), (30, 0.2), (33, 0.15), (104, 0.1))
+  pair_count = 20_000
+  (a, b) = (Vector.sparse(9999, [(3, 1)]), Vector.sparse(9999, [(7000, 1)]))
+  var miss_count = 0.0
+  for seed in 0..pair_count {
+    mapping = Mapping(:hashing, seed, 9999, size)
+    if shrink.measure(mapping, [a, b]).worst() > tolerance { miss_count += 1.0 }
+  }
+
+  expected = model.hashing_miss_chance(size, tolerance) * F64(pair_count)
+  expect expected > 100.0 and (miss_count - expected).abs() < 4.0 * expected.sqrt()
+}
+
+type Percent = Int where 8 <= it <= 99
+type CountPower = Int where 0 <= it <= 56
+type RiskPower = Int where 1 <= it <= 60
+
+// A request, small enough for the model. src/planning.tests has more extreme ones.
+data Wish { percent: Percent, count_power: CountPower, risk_power: RiskPower }
+
+fn Wish.tolerance(self) -> F64 { F64(@percent) / 100.0 }
+fn Wish.count(self) -> Size { 1 << @count_power }
+fn Wish.risk(self) -> F64 { F64(1.0).ldexp(-@risk_power) }
+
+fn Wish.is_kept_by(self, size: Size) -> Bool {
+  pair_count = F64(@count()) * F64(@count() - 1) / 2.0
+  model.hashing_miss_chance(size, @tolerance()) * pair_count <= @risk()
+}
+
+test "a fit by hashing has the fewest outputs that keep the risk, from the usual size up" (
+  wish: Wish,
+  is_asked_for: Bool,
+) {
+  set_time_limit(120s)
+
+  // One coordinate has nearly all of this example's length, so the fit never grows.
+  example = Vector.sparse(1 << 40, List.filled_by(40, at => (at, if at == 0 { 9999 } else { 1 })))
+  method = if is_asked_for { some(Method.hashing) } else { none }
+  mapping = shrink.fit([example], 1, wish.tolerance(), wish.count(), wish.risk(), method).mapping
+  size = mapping.output_size
+  expect mapping.method == :hashing and wish.is_kept_by(size)
+
+  // Of the sizes with one number of bands, the largest has the widest bands, and so is the safest.
+  usual = shrink.size_for(wish.tolerance(), wish.count(), wish.risk())
+  expect size >= usual
+  for smaller in usual..size {
+    if smaller == usual or smaller == size - 1 or (smaller + 1).isqrt() > smaller.isqrt() {
+      expect not wish.is_kept_by(smaller)
+    }
+  }
 }

@@ -114,3 +114,34 @@ pub fn product(mapping: Mapping, entries: [(Int, Int)]) -> List<Int> {
 
   out
 }
+
+// The chance that hashing misses a tolerance on two vectors that differ only in where a 1 is. Their
+// sketches differ by two columns. A band adds 2 to that difference's squared length, unless both
+// columns have the same row there, when it's as likely to add 0 as 4.
+pub fn hashing_miss_chance(size: Size, tolerance: F64) -> F64 {
+  band_count = size.isqrt()
+  var widths = List.filled(band_count, 0)
+  for row in 0..size { widths[row % band_count] += 1 }
+
+  // These are the chances of each half of a squared length.
+  var chances: List<F64> = [1.0]
+  for width in widths {
+    same_row = 1.0 / F64(width)
+    var next = List.filled(chances.size + 2, 0.0)
+    for half, chance in chances {
+      next[half] += chance * same_row / 2.0
+      next[half + 1] += chance * (1.0 - same_row)
+      next[half + 2] += chance * same_row / 2.0
+    }
+
+    chances = next
+  }
+
+  var missing = 0.0
+  for half, chance in chances {
+    ratio = (F64(2 * half) / F64(band_count)).sqrt() / F64(2.0).sqrt()
+    if (ratio - 1.0).abs() > tolerance { missing += chance }
+  }
+
+  missing
+}
