@@ -3,6 +3,7 @@
 pub module
 
 import ./src/collection
+import ./src/collisions
 import ./src/coordinate
 import ./src/distortion
 import ./src/fitting
@@ -57,6 +58,12 @@ pub fn fit<T: Coordinate>(
 
   claim if succeeds {
     distortion.skipped_count(examples) <= distortion.measured_count(examples)
+  }
+
+  // Hashing keeps to the risk on vectors that differ only in where a single 1 is.
+  spec goal = collisions.Goal { tolerance, vector_count: max(vector_count, examples.size), risk }
+  claim if succeeds and result.mapping.method is :hashing {
+    goal.is_met_by(result.mapping.output_size)
   }
 
   // It gives the first of four sizes that's enough, and fails only if there's none, or if it

@@ -12,7 +12,11 @@ import ./draw
 internal fn band_count(output_size: Size) -> Size { output_size.isqrt() }
 
 // The first `wide_count` bands have one more row than `width`, so that every row is used.
-type Bands { count: Size, width: Size, wide_count: Size }
+internal type Bands {
+  internal readonly count: Size,
+  internal readonly width: Size,
+  internal readonly wide_count: Size,
+}
   claim @count * @width + @wide_count <= 1 << 56
   claim @width >= 1 and @wide_count < @count
 
@@ -36,7 +40,7 @@ spec fn Bands.place(self, column_key: u64, band: Size) -> (Int, Bool) {
   (@first_row(band) + Int(bits) * width / (1 << 64), bits & 1 == 1)
 }
 
-fn Bands.new(output_size: Size) -> Bands {
+internal fn Bands.new(output_size: Size) -> Bands {
   require output_size >= 1
   claim result == bands_of(output_size) and result.first_row(result.count) == output_size
 
