@@ -1,7 +1,7 @@
 # Notes
 
 ## Open questions about the spec
-None.
+- Hashing is to plan "more outputs, at most a tenth above the fewest that would do". A few more outputs can be less safe, so now and then a size below `size_for`'s would do, while the next above it is over a tenth larger than that. I count the fewest from `size_for`'s size up, and plan exactly that many.
 
 ## Rules that must always hold
 1. For whole numbers, the unscaled projection of a sum is exactly the sum of the projections. A number that doesn't fit is refused, and never wraps.
@@ -19,6 +19,7 @@ None.
 13. After a merge, each id has exactly the numbers that adding its two plain sketches gives, or those of its only sketch, and there are no other ids.
 14. The collection that's merged in is never changed.
 15. A fit never succeeds after skipping more pairs than it measured distances. A pair is skipped if its two examples differ, yet count as equal.
+16. A fit by hashing keeps to my risk on vectors that differ only in where a single 1 is: one pair's chance of missing, times the number of pairs, is at most the risk.
 
 ## Other rules that a user would notice
 - The magnitudes of a vector's coordinates may add up to at most 2^63 - 1 for Ints, or 1e307 for floats. Beyond that it's refused as `:too_large`, even if its projection would happen to fit. One update's change has the same limit.
@@ -28,6 +29,7 @@ None.
 - A fit needs an example that isn't all zeros.
 - A `vector_count` below the number of examples counts as that number.
 - A fit always uses the seed that it's given. When it tries a larger size, it chooses the method again, unless one was given.
+- In hashing's risk, an estimate that's exactly at the tolerance is a miss if `measure`'s rounding would make it one.
 - `:too_alike` names the last skipped pair, with its lower position first.
 - Rounding can still distort two float examples that are just too far apart to count as equal, if they differ in a great many coordinates. They're measured, so the fit may grow or fail.
 - A sketch's length or distance is infinite if the estimate is beyond the largest float, which takes sums or updates.

@@ -118,13 +118,15 @@ A result is a `Neighbor`, with an `id`, or a `Pair`, with a `first_id` and a `se
 
 **The size** comes from Achlioptas's bound. With random signs, all the distances among `vector_count` vectors are within the tolerance, except for the fraction `risk` of seeds, which is 0.01 by default. If you leave out `vector_count`, the size only allows for the examples.
 
-**Every method gets that size, but the risk is a theorem only for `:signs`.** A fit checks its examples, so this is about your other vectors.
+**Hashing may get more.** It does badly on vectors that differ only in where a single 1 is, so a fit works out one such pair's chance of missing, and multiplies that by the number of pairs among `vector_count` vectors. If that's above the risk at a size where it would use hashing, it takes the next size at which it isn't. It then chooses the method again, unless you gave one, and that size too has to save something and be within the limit. `size_for` doesn't allow for this, so get a hashing mapping from `fit` if the risk matters.
+
+**The risk is a theorem for any vectors only with `:signs`.** A fit checks its examples, so this is about your other vectors.
 
 | Method | The risk is |
 |-|-|
 | `:signs` | A theorem, for any vectors, if the seed's bits are taken as random |
 | `:shuffled_hadamard` | Only measured. Among 1,000 versions of a picture that each differ in a small patch, no seed of 100 missed a tolerance of 10%, for patches of 1 by 8, 8 by 1 or 4 by 4 |
-| `:hashing` | Only measured, and kept on 100 vectors with short runs of nonzeros. By calculation it's missed for a million vectors with one nonzero each, where 3% of seeds would miss a tolerance of 10% at a risk of 1% |
+| `:hashing` | Kept by calculation on vectors that differ only in where a single 1 is, if the seed's bits are taken as random. On other vectors it's still only measured, and was kept on 100 vectors with short runs of nonzeros |
 | `:hadamard` | Known to be missed. On those pictures, up to 92 seeds of 100 missed, by up to 19% |
 
 **The method** follows the examples' mean number of nonzeros. These times are for a million coordinates and 2,338 outputs, on one core.
@@ -150,11 +152,14 @@ A result is a `Neighbor`, with an `id`, or a `Pair`, with a `first_id` and a `se
 
 ## Sketches from an older fit
 
-A fit used to choose `:hadamard` for dense data, so the same call now gives another mapping, whose sketches refuse to be compared with your old ones. The choice of `:signs` or `:hashing` for sparser data is unchanged.
+Two kinds of fit now give another mapping than they used to, whose sketches refuse to be compared with your old ones.
 
-`:hadamard` gives the numbers that it always has. To go on using its sketches, project new vectors with the mapping that you saved, or with `old_sketch.mapping()`, and don't fit again. If you kept only the numbers, `Mapping(:hadamard, seed, input_size, output_size)` is the same mapping. So is a fit with the old arguments and `method: :hadamard`, but check its `output_size`, which can differ if the old fit had to grow.
+- **A fit to dense data** used to choose `:hadamard`.
+- **A fit that starts with `:hashing`,** chosen or asked for, used to start at `size_for`'s size even where that misses the risk on vectors that differ in where a single 1 is. Just those fits now get more outputs, at which they may choose `:shuffled_hadamard`, save nothing or exceed the limit. At the default risk, the first to change have about 600,000 vectors at a tolerance of 0.1, 85,000 at 0.05, and 10,000 at 0.02 or 0.01. It takes fewer with a smaller risk. A million vectors at 0.1 had 4,090 outputs and now have 4,096, and 100,000 at 0.02 had 72,392 and now have 77,284. To be sure, compare the new mapping with your old one by `==`.
 
-That mapping still misses the risk. A sketch can't be converted, so to be rid of that, fit again and project the original vectors.
+Every mapping gives the numbers that it always has. To go on using its sketches, project new vectors with the mapping that you saved, or with `old_sketch.mapping()`, and don't fit again. If you kept only the numbers, `Mapping(method, seed, input_size, output_size)` is the same mapping, given the old method and the number of outputs in an old sketch. For `:hadamard`, so is a fit with the old arguments and `method: :hadamard`, but check its `output_size`, which can differ if the old fit had to grow. Asking for `:hashing` doesn't bring back its old size.
+
+The old mapping still misses the risk. A sketch can't be converted, so to be rid of that, fit again and project the original vectors.
 
 ## What's proved
 
@@ -181,6 +186,7 @@ That mapping still misses the risk. A sketch can't be converted, so to be rid of
 - `measure` reports the lowest and the highest ratio of estimated to true distance, over every two examples and each one and zero. It leaves out just the distances of 0 and those between floats that count as equal, and `distance_count` is the number of the rest. It fails only if that's all of them, or an example has another size.
 - A fit reports what `measure` gives for its mapping, and none of those distances is off by more than the tolerance. That holds because the fit checks it on every call.
 - A fit never succeeds after skipping more pairs than it measured distances. If that's all that stops it, it fails with `:too_alike`, and names a pair that it skipped.
+- A fit by hashing only gives a size at which the risk that it works out, for vectors that differ in where a single 1 is, is at most yours. That holds because it checks each size that it tries. It takes no more outputs where the usual size will do. The calculation itself, and that a larger size is the next that will do, are only tested.
 - A fit gives the first of its four sizes that passes that check. It uses your seed, and your method if you gave one. Given a valid tolerance and risk, it fails only for skipping too many pairs, or if each of the four saves nothing, is beyond the limit or fails the check. It tries no other size, though one might pass.
 - Projecting and updating never panic, so whole numbers never overflow in them. Nor can any other index or sum in the package's own code fail, short of measuring 2^63 distances, and every loop ends.
 
@@ -203,6 +209,7 @@ That mapping still misses the risk. A sketch can't be converted, so to be rid of
 ## What's only tested
 
 - That the matrices agree with a slow model, and keep one vector's length over hundreds of seeds. All but `:hadamard` are also tried on all the distances among 100 vectors, and the method for dense data on patches of drawn shapes and places. slow/pictures.stet has the 1,000 versions of a picture, and takes five minutes: `stet build slow/pictures.stet -o tmp/pictures && tmp/pictures`. The size formula, the choice of method and `scale()` are only tested too.
+- Hashing's calculated risk, against a slow model and 50-digit decimals, and that model against the misses of small mappings.
 - That `length()` and `distance()` are the Euclidean ones, for vectors and sketches, and that only equal vectors are at a distance of 0.
 - The `mean_nonzeros` that a fit reports, and `beats_sparse_form()`.
 - What projecting and updating floats gives: that it's finite, and that the two forms give the same bits. Their sums and updates are only right up to rounding.

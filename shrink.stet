@@ -34,7 +34,7 @@ pub const default_risk = 0.01
 // `vector_count`, the number of vectors that you'll compare in all. The method follows how sparse
 // they are, unless you give one. `risk` is the chance that those other vectors miss the tolerance.
 // That's a theorem for `:signs`, and `:hadamard` can miss far more often. README.md says what's
-// known of each method.
+// known of each method, and when `:hashing` gets more outputs than `size_for` gives.
 pub fn fit<T: Coordinate>(
   examples: [Vector<T>],
   seed: Int,

@@ -20,11 +20,42 @@ pub fn Goal.is_met_by(self, size: Size) -> Bool {
   lead_chance(bands, too_short, ln_weight) + lead_chance(bands, too_long, ln_weight) <= 1.0
 }
 
+// No vector has more coordinates than this, so this many outputs never save anything.
+const max_size = 1 << 56
+const max_band_count = 1 << 28
+
+// The fewest outputs, from `least` up, that meet the goal, or else the largest Size.
+//
+// More outputs aren't always safer. Wider bands are, but another band only adds to the collisions,
+// until there are so many that it takes a larger lead to miss.
+pub fn Goal.size_from(self, least: Size) -> Size {
+  require least >= 1
+  claim result >= least and (result == max_size or @is_met_by(result))
+  claim if @is_met_by(least) { result == least }
+
+  var size = least
+  while size < max_size and not @is_met_by(size) {
+    decreases max_size - size
+
+    count = Bands(size).count
+    next_square = (count + 1) * (count + 1)
+    if @is_met_by(next_square - 1) {
+      size = first_where(size + 1, next_square, larger => @is_met_by(larger))
+    } else {
+      leads = @leads_that_miss(count)
+      enough = first_where(count + 1, max_band_count, more => @leads_that_miss(more) != leads)
+      size = enough * enough
+    }
+  }
+
+  size
+}
+
 // By how many the collisions of one kind have to outnumber the others to make a distance too short,
 // and too long. It's more than the bands if they can't. This rounds as `measure` does, which
 // decides an estimate at the very edge of the tolerance.
 fn Goal.leads_that_miss(self, band_count: Int) -> (Int, Int) {
-  require 1 <= band_count <= 1 << 28
+  require 1 <= band_count <= max_band_count
 
   (
     first_where(1, band_count + 1, lead => 1.0 - ratio(band_count, -F64(lead)) > @tolerance),

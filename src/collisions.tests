@@ -17,3 +17,27 @@ test "the risk is right to nine digits, however small it is" {
 
 // One vector has no pair.
 expect Goal { tolerance: 0.01, vector_count: 1, risk: 5e-324 }.is_met_by(9)
+
+// A separate program found these, by trying each number of bands in turn.
+test "the size is the fewest that will do, for the most extreme goals too" {
+  set_time_limit(120s)
+  (tolerance, vector_count, risk, least, needed) = each(
+    (0.02, 1_000_000, 0.01, 84_457, 92_416),
+    (0.1, 2, 1e-20, 6071, 7225),
+    (0.5, 1 << 56, 1e-300, 10_929, 38_025),
+    (0.99, 1 << 56, 5e-324, 9865, 21_025),
+  )
+  expect Goal { tolerance, vector_count, risk }.size_from(least) == needed
+}
+
+test "the search gives what trying every size would" {
+  set_time_limit(120s)
+  goal = Goal { tolerance: each(0.2, 0.45), vector_count: 2, risk: each(1e-3, 3e-5, 1e-6, 2e-8) }
+  var needed = 700
+  for size in reverse 9..700 {
+    if goal.is_met_by(size) { needed = size }
+    if size % 7 == 0 and needed < 700 { expect goal.size_from(size) == needed }
+  }
+}
+
+expect Goal { tolerance: 1e-9, vector_count: 2, risk: 0.01 }.size_from(1 << 55) == 1 << 56

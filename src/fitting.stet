@@ -1,5 +1,6 @@
 // Finds a mapping that's within a tolerance on some examples.
 
+import ./collisions { Goal }
 import ./coordinate { Coordinate }
 import ./distortion {
   Distortion, can_measure, is_skipped, keeps_distances, measure, measured_count, skipped_count,
@@ -22,13 +23,38 @@ const attempt_count = 4
 
 pub data Request { seed: Int, tolerance: F64, vector_count: Size, risk: F64, method: Method? }
 
+// The examples are among the vectors, however few the request counts.
+pub fn Request.goal(self, example_count: Size) -> Goal {
+  Goal { tolerance: @tolerance, vector_count: max(@vector_count, example_count), risk: @risk }
+}
+
+// The method that's used at a size.
+spec fn method_at<T: Coordinate>(examples: [Vector<T>], request: Request, size: Int) -> Method? {
+  input_size = (try examples.first()).size
+  if not (1 <= size <= 1 << 56) { return none }
+
+  mean = examples.sum(example => F64(example.nonzero_count)) / F64(examples.size)
+  request.method else planning.method_for(mean, input_size, size)
+}
+
+// A size, with as many more outputs as hashing needs, if that's its method.
+spec fn raised<T: Coordinate>(examples: [Vector<T>], request: Request, size: Int) -> Int {
+  if method_at(examples, request, size) != some(Method.hashing) { return size }
+  request.goal(examples.size).size_from(size)
+}
+
 // The size that's tried after `misses` smaller ones have missed the tolerance.
-pub spec fn size_after(first_size: Int, misses: Int) -> Int {
+pub spec fn size_after<T: Coordinate>(
+  examples: [Vector<T>],
+  request: Request,
+  first_size: Int,
+  misses: Int,
+) -> Int {
   claim if first_size >= 0 { result >= first_size }
 
-  if misses <= 0 { return first_size }
-  size = size_after(first_size, misses - 1)
-  size + size.ceil_div(2)
+  if misses <= 0 { return raised(examples, request, first_size) }
+  size = size_after(examples, request, first_size, misses - 1)
+  raised(examples, request, size + size.ceil_div(2))
 }
 
 // The mapping that's tried at a size, if that size saves something and is within the limit.
@@ -40,8 +66,7 @@ pub spec fn candidate<T: Coordinate>(
   input_size = (try examples.first()).size
   if not (1 <= size < input_size) { return none }
 
-  mean = examples.sum(example => F64(example.nonzero_count)) / F64(examples.size)
-  method = request.method else planning.method_for(mean, input_size, size)
+  method = try method_at(examples, request, size)
   Mapping(method, request.seed, input_size, size) catch _ { return none }
 }
 
@@ -58,7 +83,9 @@ pub spec fn has_a_fit<T: Coordinate>(
   request: Request,
   first_size: Int,
 ) -> Bool {
-  any misses in 0..4 { is_enough(examples, request, size_after(first_size, misses)) }
+  any misses in 0..4 {
+    is_enough(examples, request, size_after(examples, request, first_size, misses))
+  }
 }
 
 // Whether this is the mapping for one of those sizes, and none before it is enough.
@@ -69,17 +96,16 @@ pub spec fn is_first_fit<T: Coordinate>(
   mapping: Mapping,
 ) -> Bool {
   any misses in 0..4 {
-    candidate(examples, request, size_after(first_size, misses)) == mapping
+    candidate(examples, request, size_after(examples, request, first_size, misses)) == mapping
       and every earlier in 0..misses {
-        not is_enough(examples, request, size_after(first_size, earlier))
+        not is_enough(examples, request, size_after(examples, request, first_size, earlier))
       }
   }
 }
 
 pub fn fit<T: Coordinate>(examples: [Vector<T>], request: Request) -> Fit fails Problem {
-  size =
-    planning.size_for(request.tolerance, max(request.vector_count, examples.size), request.risk)
-  fit_from(size, examples, request)
+  goal = request.goal(examples.size)
+  fit_from(planning.size_for(goal.tolerance, goal.vector_count, goal.risk), examples, request)
 }
 
 // Tries this size, and then larger ones for as long as the examples are distorted too much.
@@ -94,6 +120,10 @@ fn fit_from<T: Coordinate>(first_size: Int, examples: [Vector<T>], request: Requ
   }
 
   claim if succeeds { is_first_fit(examples, request, first_size, result.mapping) }
+  claim if succeeds and result.mapping.method is :hashing {
+    request.goal(examples.size).is_met_by(result.mapping.output_size)
+  }
+
   claim if succeeds { keeps_distances(result.mapping, examples, request.tolerance) }
   claim if succeeds {
     identical(result.distortion, measure(result.mapping, examples))
@@ -104,14 +134,23 @@ fn fit_from<T: Coordinate>(first_size: Int, examples: [Vector<T>], request: Requ
 
   var size = first_size, worst = 0.0
   for misses in 0..attempt_count {
-    invariant size == size_after(first_size, misses)
+    invariant size >= 1
+    invariant raised(examples, request, size) == size_after(examples, request, first_size, misses)
     invariant every earlier in 0..misses {
-      not is_enough(examples, request, size_after(first_size, earlier))
+      not is_enough(examples, request, size_after(examples, request, first_size, earlier))
     }
 
+    if Size.of(size) is some(least)
+        and request.method_for(mean_nonzeros, input_size, least) is :hashing {
+      size = request.goal(examples.size).size_from(least)
+    }
+
+    // So if this size saves nothing or is beyond the limit, the later ones are no better.
+    prove size == size_after(examples, request, first_size, misses)
+    prove every later in misses..4 { size_after(examples, request, first_size, later) >= size }
     if size >= input_size { fail :saves_nothing(size, input_size) }
 
-    method = request.method else planning.method_for(mean_nonzeros, input_size, size)
+    method = request.method_for(mean_nonzeros, input_size, size)
     mapping = Mapping(method, request.seed, input_size, size)
     found = survey(mapping, examples)
     worst = found.distortion.worst()
@@ -128,6 +167,10 @@ fn fit_from<T: Coordinate>(first_size: Int, examples: [Vector<T>], request: Requ
   }
 
   fail :too_distorted(worst)
+}
+
+fn Request.method_for(self, mean_nonzeros: F64, input_size: Size, output_size: Size) -> Method {
+  @method else planning.method_for(mean_nonzeros, input_size, output_size)
 }
 
 fn common_size<T: Coordinate>(examples: [Vector<T>]) -> Size fails Problem {

@@ -93,3 +93,51 @@ test "a fit by hashing has the fewest outputs that keep the risk, from the usual
     }
   }
 }
+
+// At a tolerance of 0.05, a billion vectors usually get 20,725 outputs, and hashing needs 27,225.
+test "the method is chosen again at hashing's size, and one that starts as another keeps its own" {
+  (nonzeros, method, output_size) = each(
+    (606, Method.hashing, 27_225),
+    (607, Method.shuffled_hadamard, 27_225),
+    (699, Method.shuffled_hadamard, 27_225),
+    (700, Method.shuffled_hadamard, 20_725),
+    (32, Method.signs, 20_725),
+  )
+  example = Vector.sparse(100_000, List.filled_by(nonzeros, at => (at, 1)))
+  expect shrink.fit([example], 1, 0.05, 1_000_000_000).mapping
+    == Mapping(method, 1, 100_000, output_size)
+}
+
+test "hashing's size has to save something, and be within the limit" {
+  expect shrink.fit(ten_tagged(27_226), 1, 0.05, 1_000_000_000) succeeds
+  expect shrink.fit(ten_tagged(27_225), 1, 0.05, 1_000_000_000) fails :saves_nothing(27_225, 27_225)
+
+  expect shrink.size_for(0.00145, 1_000_000) < 16_777_216
+  expect shrink.fit(ten_tagged(1 << 40), 1, 0.00145, 1_000_000) fails :too_many_outputs(
+    17_147_881,
+    _,
+  )
+  expect shrink.fit(ten_tagged(1 << 56), 1, 1e-7, 1_000_000) fails :too_many_outputs(_, _)
+  expect shrink.fit(ten_tagged(1 << 56), 1, each(1e-8, 1e-300), 1_000_000) fails :saves_nothing(
+    _, _,
+  )
+}
+
+test "a fit grows by half from hashing's size" {
+  // These coordinates all add to one output at that size, so their length is estimated too high.
+  planned = Mapping(:hashing, 1, 1_000_000, 4096)
+  var entries = List<(Int, Int)>()
+  for index in 0..1400 {
+    entry = planned.project(Vector.sparse(1_000_000, [(index, 1)])).unscaled()[2]
+    if entry != 0 { entries.push((index, entry)) }
+  }
+
+  examples = [Vector.sparse(1_000_000, entries)]
+  expect shrink.measure(planned, examples).worst() > 0.1
+  expect shrink.fit(examples, 1, 0.1, 1_000_000, method: :hashing).mapping.output_size == 6144
+}
+
+test "the examples count as vectors when hashing's size is planned" {
+  expect shrink.fit(ten_tagged(1_000_000), 1, 0.1, vector_count: each(0, 2), risk: 1e-20).mapping
+    == shrink.fit(ten_tagged(1_000_000)[..1], 1, 0.1, vector_count: 10, risk: 1e-20).mapping
+}
