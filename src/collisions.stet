@@ -33,22 +33,22 @@ pub fn Goal.size_from(self, least: Size) -> Size {
   claim result >= least and (result == max_size or @is_met_by(result))
   claim if @is_met_by(least) { result == least }
 
-  var size = least
-  while size < max_size and not @is_met_by(size) {
-    decreases max_size - size
+  if @is_met_by(least) { return least }
 
-    count = Bands(size).count
-    next_square = (count + 1) * (count + 1)
-    if @is_met_by(next_square - 1) {
-      size = first_where(size + 1, next_square, larger => @is_met_by(larger))
-    } else {
-      leads = @leads_that_miss(count)
-      enough = first_where(count + 1, max_band_count, more => @leads_that_miss(more) != leads)
-      size = enough * enough
+  var count = hashing.band_count(least)
+  while count < max_band_count {
+    decreases max_band_count - count
+
+    widest = (count + 1) * (count + 1) - 1
+    if @is_met_by(widest) {
+      return first_where(max(least, count * count), widest, size => @is_met_by(size))
     }
+
+    leads = @leads_that_miss(count)
+    count = first_where(count + 1, max_band_count, more => @leads_that_miss(more) != leads)
   }
 
-  size
+  max_size
 }
 
 // By how many the collisions of one kind have to outnumber the others to make a distance too short,
@@ -106,12 +106,13 @@ fn ln_binomial(hits: Int, trials: Int, chance: F64) -> F64 {
 }
 
 // The first number in `from..to` that passes, or else `to`. Those that pass have to come last.
-inline fn first_where(from: Size, to: Size, passes: fn(Size) -> Bool) -> Size {
+inline fn first_where(from: Size, to: Size, passes: pure fn(Size) -> Bool) -> Size {
   require from <= to
 
   var low = from, high = to
   while low < high {
     invariant from <= low <= high <= to
+    invariant high == to or passes(high)
     decreases high - low
 
     middle = (low + high) / 2
