@@ -106,7 +106,45 @@ A result is a `Neighbor`, with an `id`, or a `Pair`, with a `first_id` and a `se
 
 **The list can be long.** When all the distances are alike, as they are among unrelated vectors with many coordinates, nearly every sketch could be the nearest, and nearly all are returned. Check them against the original vectors, or fit a tighter tolerance.
 
-**A merge** changes your collection in place, and leaves the other as it was. An id stays even if its sum is all zeros. It fails with `:different_mappings` if the mappings differ, even if a collection is empty, and with `:too_large` if any sum wouldn't fit or would be infinite. Then nothing is merged, so you can deal with the cause and merge again without counting anything twice. It needs room for a few plain sketches, and no copy of either collection. Only for `totals.merge(totals)`, which doubles each sketch, does Stet copy the argument first.
+**A merge** changes your collection in place, and leaves the other as it was. An id stays even if its sum is all zeros. It fails with `:different_mappings` if the mappings differ, even if a collection is empty, and with `:too_large` if any sum wouldn't fit or would be infinite. Then nothing is merged, so you can deal with the cause and merge again without counting anything twice. It needs room for a few plain sketches, and makes no copy of either collection itself.
+
+**Within one list or map, merge by `edit_two`.** Stet copies the other collection before the call whenever it can't tell that the two are apart, and the package can't prevent that.
+
+| The two collections are | Is the other copied? |
+|-|-|
+| In different variables, lists or maps, or different fields of a record | No |
+| In one list, at indexes in the call that differ by a constant, as in `days[0].merge(days[1])` or `days[i].merge(days[i + 1])` | No |
+| In one list, at any other indexes, as in `days[0].merge(days[day])` | Yes |
+| In one map, whatever the keys | Yes |
+| The same one, as in `totals.merge(totals)`, which doubles each sketch | Yes |
+
+Naming the other first, or passing both to a function of your own, is no way around it, and `stet check FILE FUNCTION --copies` shows each such copy. `edit_two` makes none, and leaves the other where it was. It panics unless both are there, at different indexes or keys.
+
+```stet
+import you/shrink { Collection, Mapping, Vector }
+
+fn one_visit() -> Collection<Int> {
+  mapping = Mapping(:signs, 1, 1000, 100)
+  var collection = Collection<Int>(mapping)
+  collection.put(7, mapping.project(Vector.sparse(1000, [(0, 1)])))
+  collection
+}
+
+fn main() {
+  var days = List.filled_by(3, _ => one_visit())
+  for day in 1..days.size {
+    days.edit_two(0, day, (first, other) => first.merge(other))
+  }
+
+  Console.print("{days.map(day => day.get(7).length())}")  // [3, 1, 1]
+
+  var named = Map<Text, Collection<Int>>()
+  named["totals"] = one_visit()
+  named["today"] = one_visit()
+  named.edit_two("totals", "today", (totals, today) => totals.merge(today))
+  Console.print("{named.map((_, day) => day.get(7).length())}")  // [2, 1]
+}
+```
 
 **Time.** There's no index. `nearest` and `within` take time in proportion to the number of sketches times the outputs, and `pairs_within` to the square of that number times the outputs. Each then sorts what it found. On small whole numbers, a search by a query is 2 to 5 times as fast as a loop over plain sketches, from 100 outputs up. On larger numbers and floats it does the loop's own arithmetic, and takes about as long. For 50,000 small sketches of 2,338 outputs, a query takes 12 ms, and all the pairs would take about five minutes. `put`, `get` and `update` each go through all of one sketch's numbers. `merge` takes time in proportion to the other collection's sketches times the outputs. It tries every sum before it stores any, so it takes up to twice as long as a loop of `get`, `plus` and `put`: 0.2 s for 25,000 small sketches of 2,338 outputs. As with `put`, a new id now and then makes the table of ids grow.
 
@@ -218,5 +256,5 @@ The old mapping still misses the risk. A sketch can't be converted, so to be rid
 - That a seed gives the numbers that it always has, and that what's saved, then or now, reads back.
 - That a search's estimates are exactly those of `distance`, that searches agree with a loop over plain sketches, and that they leave out no vector that's truly near. Saving a collection is only tested too, and its speed was measured by hand.
 - The memory of 50,000 stored sketches, in test/fifty_thousand.stet.
-- A merge's memory, and that its time doesn't follow the size of your collection, in test/nightly.stet.
-- A million coordinates, in test/million.stet, sketches at the limit on outputs, in test/largest.stet, and the two examples above in a new project, in test/user.sh.
+- A merge's memory, and that its time doesn't follow the size of your collection, in test/nightly.stet. Its memory within a list and within a map, in test/gathering.stet.
+- A million coordinates, in test/million.stet, sketches at the limit on outputs, in test/largest.stet, and the three examples above in a new project, in test/user.sh.

@@ -1,5 +1,5 @@
-// Merges two collections that are kept in one list, and in one map, and checks the memory. Each
-// takes 115 MiB, so there's no room for a copy of either.
+// Merges two collections within one list, and within one map, as README.md shows, and checks the
+// memory. Each takes 115 MiB, so there's no room for a copy of either.
 
 import shrink { Collection, Mapping, Vector }
 import unix { Process }
@@ -42,7 +42,7 @@ fn check_merged(place: Str, first: Collection<Int>, second: Collection<Int>) {
 
 fn try_list() {
   var days = List.filled_by(2, day => collection_for(day))
-  for day in 1..days.size { days[0].merge(days[day]) }
+  for day in 1..days.size { days.edit_two(0, day, (first, other) => first.merge(other)) }
   check_merged("a list", days[0], days[1])
 }
 
@@ -51,9 +51,7 @@ fn try_map() {
   named["totals"] = collection_for(0)
   named["today"] = collection_for(1)
 
-  today = named.get("today") else panic("it's there")
-  edit totals = named.get("totals") else panic("it's there")
-  totals.merge(today)
+  named.edit_two("totals", "today", (totals, today) => totals.merge(today))
   check_merged(
     "a map",
     named.get("totals") else panic("it's there"),

@@ -12,7 +12,7 @@ mkdir src
 cp "$package/package.stet" .
 stet add "$package" you/shrink
 
-for example in 1 2; do
+for example in 1 2 3; do
   awk -v wanted="$example" '/^```/ { inside = /stet/ && ++seen == wanted; next } inside' \
     "$package/README.md" > src/main.stet
   stet release
@@ -21,6 +21,10 @@ for example in 1 2; do
   sed -n 's|.*Console.print.*  // ||p' src/main.stet > expected
   test -s expected
   out/main | diff expected -
+
+  # People copy these, so none may have Stet copy a collection for a merge.
+  stet check src/main.stet main --copies > copies
+  if grep 'merge(‹copy›' copies; then exit 1; fi
 done
 
 # `==` would answer for sketches of different mappings too, so a user mustn't have it.
