@@ -199,6 +199,20 @@ Every mapping gives the numbers that it always has. To go on using its sketches,
 
 The old mapping still misses the risk. A sketch can't be converted, so to be rid of that, fit again and project the original vectors.
 
+## Saves from before the limit on outputs
+
+If your program ran `stet accept` with a version of this package that had no limit on outputs, `stet release` now fails with `old-bytes`, since an old mapping might be beyond the limit. Run the command that the error gives, commit saved/, and release again. For a record `State` in src/main.stet, that's:
+
+```sh
+stet accept src/main.stet src/main.State:lost
+```
+
+If there's an error for each of several types, name them all in one command. `:same` is refused here.
+
+**Despite the word `:lost`, nothing is deleted, and every save whose mappings have at most 16,777,216 outputs still reads, with the numbers that it had.** A save that holds a larger mapping, or a sketch of one, fails to read as a whole, so take those out with your old release first.
+
+`:lost` also stops Stet from checking this release against that type's old data, so make no other change to the type in the same step. This was tried on records saved with `bytes` and `json`. A server's store may refuse to start on data that was given up (`stet doc SCHEMAS.confirm`), so try that on a copy.
+
 ## What's proved
 
 **For whole numbers,** with all four methods:

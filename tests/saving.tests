@@ -56,6 +56,19 @@ test "a sketch from a fit that chose :hadamard can still be compared with new on
   expect sketch.unscaled() == [-2, 4, 8, -6] and sketch.distance(stored) == 0.0
 }
 
+data State { mapping: Mapping, sketches: List<Sketch<Int>> }
+State is bytes.Bytes
+
+test "a user's record from before the limit on outputs still reads" {
+  saved = from_hex(
+    "826b2e817b6182380b817bec04fe0408fa842816cb56755ce9ec0419e803c0583707842816cb56755ce9ec0419e803c0583707"
+  )
+  state = bytes.try_decode<State>(saved) else panic("it reads")
+  sketch = state.mapping.project(Vector.sparse(1000, [(0, 1), (1, 2), (999, -5)]))
+  expect state.mapping == Mapping(:hadamard, 7, 1000, 4) and state.sketches.size == 1
+  expect is_same(state.sketches[0], sketch) and sketch.unscaled() == [-2, 4, 8, -6]
+}
+
 const stored_whole = "82380b817bed022c01ffff842816cb56755ce9ec0219e803c065173829"
 
 const stored_floats =
