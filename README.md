@@ -48,7 +48,7 @@ Coordinates are `Int` or `F64`. A *sketch* is a projected vector. Every refusal 
 
 Mappings and sketches can be saved with `json` or `bytes`. A mapping is just its method, seed and two sizes, and a saved sketch includes them. Sketches of different mappings fail with `:different_mappings`.
 
-With floats, every coordinate shares a sketch's rounding. An update of 1e17 wipes out coordinates near 1, and taking it back doesn't restore them, so project the vector again after such a mistake.
+**With floats, one huge number can wipe out a total for good,** since every coordinate shares a sketch's rounding. Adding 1e17 by an update, a sum (`plus` or `minus`) or a merge wipes out coordinates near 1, and taking it back doesn't restore them: a length of 1 becomes 0. Nothing is refused, and the sketch can't be mended without the original vector. **Whole numbers keep running totals exact,** and refuse a sum that doesn't fit. So if you keep only totals, use `Int`, in a unit as small as you need, such as cents.
 
 ## Collections and searches
 
@@ -106,7 +106,7 @@ A result is a `Neighbor`, with an `id`, or a `Pair`, with a `first_id` and a `se
 
 **The list can be long.** When all the distances are alike, as they are among unrelated vectors with many coordinates, nearly every sketch could be the nearest, and nearly all are returned. Check them against the original vectors, or fit a tighter tolerance.
 
-**A merge** changes your collection in place, and leaves the other as it was. An id stays even if its sum is all zeros. It fails with `:different_mappings` if the mappings differ, even if a collection is empty, and with `:too_large` if any sum wouldn't fit or would be infinite. Then nothing is merged, so you can deal with the cause and merge again without counting anything twice. It needs room for a few plain sketches, and makes no copy of either collection itself.
+**A merge** changes your collection in place, and leaves the other as it was. An id stays even if its sum is all zeros. It fails with `:different_mappings` if the mappings differ, even if a collection is empty, and with `:too_large` if any sum wouldn't fit or would be infinite. Then nothing is merged, so you can deal with the cause and merge again without counting anything twice. With floats, merging a huge number wipes out the small ones in that id's total, as any sum does. It needs room for a few plain sketches, and makes no copy of either collection itself.
 
 **Within one list or map, merge by `edit_two`.** Stet copies the other collection before the call whenever it can't tell that the two are apart, and the package can't prevent that.
 

@@ -104,6 +104,24 @@ test "a merged sketch stays exact as it outgrows two bytes and comes back" {
   expect saves(a) == before
 }
 
+// The length of {0: 1}, after {5: huge} and then its negation are merged into it.
+fn length_after_swing<T: Coordinate>(one: T, huge: T) -> F64 {
+  mapping = small_mapping()
+  var total = Collection<T>(mapping), day = Collection<T>(mapping)
+  total.put(1, point(one))
+  for change in [huge, 0 - huge] {
+    day.put(1, mapping.project(Vector.sparse(1000, [(5, change)])))
+    total.merge(day)
+  }
+
+  total.get(1).length()
+}
+
+test "a huge number and its negation leave a whole total exact, and wipe out a float one" {
+  expect length_after_swing<Int>(1, 100_000_000_000_000_000) == 1.0
+  expect length_after_swing<F64>(1.0, 1e17) == 0.0
+}
+
 // Adding it to a sketch of zeros would lose the sign.
 test "an id's only sketch keeps its bits, even those of -0.0" {
   signed = json.decode<Collection<F64>>(
