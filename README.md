@@ -256,7 +256,7 @@ If there's an error for each of several types, name them all in one command. `:s
 
 **Where the proofs stop.** They're about `Int` and `F64`, and suppose that memory doesn't run out. None of them says that distances are kept among vectors that weren't a fit's examples, which is a matter of the risk. The rules about `measure`, `fit` and searches are proved for the lengths, distances and estimates that the package works out. That it works those out correctly is only tested, as are a fit's planned size and its choice of method.
 
-`stet add` still lists about 80 "unproved guards", because it doesn't look at claims. They're the indexes and sums that are proved above never to fail, and they also stay in your program as checks. `stet prove deps` repeats the proofs.
+`stet add` still lists about 90 "unproved guards", because it doesn't look at claims. They're the indexes and sums that are proved above never to fail, and they also stay in your program as checks. `stet prove deps` repeats the proofs.
 
 ## What's only tested
 

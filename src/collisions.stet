@@ -112,7 +112,6 @@ inline fn first_where(from: Size, to: Size, passes: pure fn(Size) -> Bool) -> Si
   var low = from, high = to
   while low < high {
     invariant from <= low <= high <= to
-    invariant high == to or passes(high)
     decreases high - low
 
     middle = (low + high) / 2

@@ -148,10 +148,17 @@ fn fit_from<T: Coordinate>(first_size: Int, examples: [Vector<T>], request: Requ
     // So if this size saves nothing or is beyond the limit, the later ones are no better.
     prove size == size_after(examples, request, first_size, misses)
     prove every later in misses..4 { size_after(examples, request, first_size, later) >= size }
+    prove if size >= input_size or size > 16_777_216 {
+      not has_a_fit(examples, request, first_size)
+    }
+
     if size >= input_size { fail :saves_nothing(size, input_size) }
 
     method = request.method_for(mean_nonzeros, input_size, size)
     mapping = Mapping(method, request.seed, input_size, size)
+
+    // So this size is enough just when the check below passes.
+    prove candidate(examples, request, size) == mapping
     found = survey(mapping, examples)
     worst = found.distortion.worst()
     if worst <= request.tolerance {

@@ -59,7 +59,7 @@ type Percent = Int where 8 <= it <= 99
 type CountPower = Int where 0 <= it <= 56
 type RiskPower = Int where 1 <= it <= 60
 
-// A request, small enough for the model. src/planning.tests has more extreme ones.
+// A request, small enough for the model. src/collisions.tests has more extreme ones.
 data Wish { percent: Percent, count_power: CountPower, risk_power: RiskPower }
 
 fn Wish.tolerance(self) -> F64 { F64(@percent) / 100.0 }
