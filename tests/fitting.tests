@@ -159,3 +159,12 @@ test "examples that show nothing are refused" {
   )
   expect shrink.fit(examples_with(10_000, 1), 1, 10.0) fails :bad_tolerance(_)
 }
+
+test "a fit checks its tolerance, its risk, the sizes, the saving and the zeros, in that order" {
+  uneven = [Vector.sparse(5, [(0, 1)]), Vector.sparse(6, [(0, 1)])]
+  expect shrink.fit(uneven, 1, 2.0, risk: 2.0) fails :bad_tolerance(_)
+  expect shrink.fit(uneven, 1, 0.1, risk: 2.0) fails :bad_risk(_)
+  expect shrink.fit(uneven, 1, 0.1) fails :wrong_size(5, 6)
+  expect shrink.fit([Vector<Int>.sparse(5, [])], 1, 0.1) fails :saves_nothing(673, 5)
+  expect shrink.fit([Vector<Int>.sparse(10_000, [])], 1, 0.1) fails :nothing_to_measure
+}

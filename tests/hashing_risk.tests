@@ -40,6 +40,17 @@ test "hashing gets more outputs just where it needs them, and signs never do" {
     == Mapping(:signs, 66, size, usual)
 }
 
+test "hashing's size is never below the usual one, even where a smaller one would keep the risk" {
+  (size, count, risk) = (1_000_040, 1_000_000, 0.001)
+  expect shrink.size_for(0.1, count, risk) == 4383
+  expect shrink.fit(ten_tagged(size), 66, 0.1, count, risk).mapping
+    == Mapping(:hashing, 66, size, 4457)
+
+  pair_count = F64(count) * F64(count - 1) / 2.0
+  expect model.hashing_miss_chance(4383, 0.1) * pair_count > risk
+  expect model.hashing_miss_chance(4224, 0.1) * pair_count <= risk
+}
+
 // The sizes are so small that misses can be counted. The limit is four standard errors.
 test "real mappings miss as often as the model says" {
   (size, tolerance) = each((16, 0.1), (30, 0.2), (33, 0.15), (104, 0.1))

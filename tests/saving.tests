@@ -109,6 +109,16 @@ test "a sketch that's read back still refuses other mappings" {
   expect sketch.distance(Mapping(:signs, 2, 9, 2).zero<Int>()) fails :different_mappings
 }
 
+test "whole numbers saved as JSON also read as floats, rounded, but as bytes they don't" {
+  large = (1 << 60) - 3
+  sketch = Mapping(:signs, 1, 9, 2).project(Vector.sparse(9, [(0, large)]))
+  expect sketch.unscaled() == [-large, -large]
+
+  rounded = -F64(1.0).ldexp(60)
+  expect json.decode<Sketch<F64>>(json.encode(sketch)).unscaled() == [rounded, rounded]
+  expect bytes.try_decode<Sketch<F64>>(bytes.encode(sketch)) is none
+}
+
 test "what no mapping could have written is refused" {
   expect json.try_decode<Sketch<F64>>(saved_sketch("[1,2]")) is not none
   expect json.try_decode<Sketch<F64>>(saved_sketch(each("[1]", "[1,2,3]", `[1,"NaN"]`))) is none

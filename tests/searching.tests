@@ -48,6 +48,14 @@ test "a bad search is refused, even if the collection is empty" {
     and "{problem}" == "the radius has to be 0 or more, not -1"
 }
 
+test "a search checks its query, then its radius, and then its tolerance" {
+  (collection, query) = (collection_of([(7, 10)]), point(10))
+  expect collection.within(point(10, seed: 2), -1.0, 2.0) fails :different_mappings
+  expect collection.within(query, -1.0, 2.0) fails :bad_radius(_)
+  expect collection.pairs_within(-1.0, 2.0) fails :bad_radius(_)
+  expect collection.within(query, 1.0, 2.0) fails :bad_tolerance(_)
+}
+
 test "an estimate beyond the largest float comes last" {
   var collection = collection_of([(1, 1e307), (2, 0.0)])
   for _ in 0..16 { collection.update(1, 0, 1e307) }
@@ -55,6 +63,17 @@ test "an estimate beyond the largest float comes last" {
   expect collection.nearest(query, 2).map(found => found.id) == [2, 1]
   expect collection.within(query, F64.infinity())[1].distance == F64.infinity()
   expect collection.within(query, F64.max_value()).size == 1
+}
+
+test "only an infinite radius reaches an infinite estimate, even with a tolerance" {
+  var collection = collection_of([(1, 1e307), (2, 0.0)])
+  for _ in 0..16 { collection.update(1, 0, 1e307) }
+  (query, infinity) = (point(-1e307), F64.infinity())
+  expect collection.within(query, F64.max_value(), 0.5).map(found => found.id) == [2]
+
+  all = collection.within(query, infinity, 0.5)
+  expect all.map(found => found.id) == [2, 1]
+  expect all[1] == Neighbor { id: 1, distance: infinity, low: infinity, high: infinity }
 }
 
 type Count = Int where 0 <= it <= 12

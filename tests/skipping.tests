@@ -39,6 +39,16 @@ test "three examples that count as equal can be fitted, and four can only be mea
   expect shrink.measure(fit.mapping, four).distance_count == 4
 }
 
+test "a fit that's too alike names the last pair that it skipped" {
+  expect shrink.fit(beside(1e20, [1.0, 2.0, 3.0, 4.0]), 1, 0.1) fails :too_alike(2, 3)
+  expect shrink.fit(beside(1e20, [1.0, 2.0, 3.0, 4.0, 4.0]), 1, 0.1) fails :too_alike(2, 4)
+}
+
+test "two pairs of copies skip just as many pairs as they measure distances" {
+  fit = shrink.fit(beside(1e20, [1.0, 1.0, 2.0, 2.0]), 1, 0.1)
+  expect fit.mapping == Mapping(:signs, 1, 1_000_000, 965) and fit.distortion.distance_count == 4
+}
+
 test "copies aren't skipped, and nor are whole numbers" {
   expect shrink.fit(beside(1e20, List.filled(20, 1.0)), 1, 0.1).distortion.distance_count == 20
   whole = beside<Int>(1_000_000_000_000_000_000, [1, 2, 3, 4])
