@@ -8,7 +8,7 @@ import ./src/coordinate
 import ./src/distortion
 import ./src/fitting
 import ./src/mapping
-import ./src/planning
+import ./src/planning { Goal }
 import ./src/problem
 import ./src/search
 import ./src/sketch
@@ -61,14 +61,14 @@ pub fn fit<T: Coordinate>(
   }
 
   // Hashing keeps to the risk on vectors that differ only in where a single 1 is.
-  spec goal = collisions.Goal { tolerance, vector_count: max(vector_count, examples.size), risk }
+  spec goal = Goal { tolerance, vector_count: max(vector_count, examples.size), risk }
   claim if succeeds and result.mapping.method is :hashing {
-    goal.is_met_by(result.mapping.output_size)
+    collisions.keeps_risk(goal, result.mapping.output_size)
   }
 
   // It gives the first of four sizes that's enough, and fails only if there's none, or if it
   // skips too many pairs.
-  spec request = fitting.Request { seed, tolerance, vector_count, risk, method }
+  spec request = fitting.Request { goal, seed, method }
   claim if size_for(tolerance, max(vector_count, examples.size), risk) returns planned {
     succeeds
         == (fitting.has_a_fit(examples, request, planned)
@@ -86,13 +86,15 @@ pub fn fit<T: Coordinate>(
     every example in examples { result.mapping.output_size < example.size }
   }
 
-  fitting.fit(examples, fitting.Request { seed, tolerance, vector_count, risk, method })
+  // The examples are among the vectors, however few the caller counts.
+  wanted = Goal { tolerance, vector_count: max(vector_count, examples.size), risk }
+  fitting.fit(examples, fitting.Request { goal: wanted, seed, method })
 }
 
 // The size at which, with random signs, every distance among `vector_count` vectors is within
 // `tolerance`, for all but the fraction `risk` of seeds. It doesn't depend on how long they are.
 pub fn size_for(tolerance: F64, vector_count: Size, risk: F64 = default_risk) -> Int fails Problem {
-  planning.size_for(tolerance, vector_count, risk)
+  Goal { tolerance, vector_count, risk }.usual_size()
 }
 
 // Measures how a mapping distorts the distance between every two examples, and from each to zero.

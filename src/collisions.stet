@@ -5,18 +5,16 @@
 // by 1 / bands as to raise it. Many one way are far likelier than the size formula allows for.
 
 import ./hashing { Bands }
-
-// The chance that any two of `vector_count` vectors miss the tolerance should be at most `risk`.
-pub data Goal { tolerance: F64, vector_count: Size, risk: F64 }
+import ./planning { Goal }
 
 // Whether one pair's chance of missing, times the number of pairs, is at most the risk.
-pub fn Goal.is_met_by(self, size: Size) -> Bool {
+pub fn keeps_risk(goal: Goal, size: Size) -> Bool {
   require size >= 1
 
   bands = Bands(size)
-  (too_short, too_long) = @leads_that_miss(bands.count)
-  pair_count = F64(@vector_count) * F64(@vector_count - 1) / 2.0
-  ln_weight = pair_count.ln() - @risk.ln()
+  (too_short, too_long) = leads_that_miss(goal.tolerance, bands.count)
+  pair_count = F64(goal.vector_count) * F64(goal.vector_count - 1) / 2.0
+  ln_weight = pair_count.ln() - goal.risk.ln()
   lead_chance(bands, too_short, ln_weight) + lead_chance(bands, too_long, ln_weight) <= 1.0
 }
 
@@ -24,28 +22,29 @@ pub fn Goal.is_met_by(self, size: Size) -> Bool {
 const max_size = 1 << 56
 const max_band_count = 1 << 28
 
-// The fewest outputs, from `least` up, that meet the goal, or else the largest Size.
+// The fewest outputs, from `least` up, that keep the risk, or else the largest Size.
 //
 // More outputs aren't always safer. Wider bands are, but another band only adds to the collisions,
 // until there are so many that it takes a larger lead to miss.
-pub fn Goal.size_from(self, least: Size) -> Size {
+pub fn size_from(goal: Goal, least: Size) -> Size {
   require least >= 1
-  claim result >= least and (result == max_size or @is_met_by(result))
-  claim if @is_met_by(least) { result == least }
+  claim result >= least and (result == max_size or keeps_risk(goal, result))
+  claim if keeps_risk(goal, least) { result == least }
 
-  if @is_met_by(least) { return least }
+  if keeps_risk(goal, least) { return least }
 
   var count = hashing.band_count(least)
   while count < max_band_count {
     decreases max_band_count - count
 
     widest = (count + 1) * (count + 1) - 1
-    if @is_met_by(widest) {
-      return first_where(max(least, count * count), widest, size => @is_met_by(size))
+    if keeps_risk(goal, widest) {
+      return first_where(max(least, count * count), widest, size => keeps_risk(goal, size))
     }
 
-    leads = @leads_that_miss(count)
-    count = first_where(count + 1, max_band_count, more => @leads_that_miss(more) != leads)
+    leads = leads_that_miss(goal.tolerance, count)
+    count =
+      first_where(count + 1, max_band_count, more => leads_that_miss(goal.tolerance, more) != leads)
   }
 
   max_size
@@ -54,12 +53,12 @@ pub fn Goal.size_from(self, least: Size) -> Size {
 // By how many the collisions of one kind have to outnumber the others to make a distance too short,
 // and too long. It's more than the bands if they can't. This rounds as `measure` does, which
 // decides an estimate at the very edge of the tolerance.
-fn Goal.leads_that_miss(self, band_count: Int) -> (Int, Int) {
+fn leads_that_miss(tolerance: F64, band_count: Int) -> (Int, Int) {
   require 1 <= band_count <= max_band_count
 
   (
-    first_where(1, band_count + 1, lead => 1.0 - ratio(band_count, -F64(lead)) > @tolerance),
-    first_where(1, band_count + 1, lead => ratio(band_count, F64(lead)) - 1.0 > @tolerance),
+    first_where(1, band_count + 1, lead => 1.0 - ratio(band_count, -F64(lead)) > tolerance),
+    first_where(1, band_count + 1, lead => ratio(band_count, F64(lead)) - 1.0 > tolerance),
   )
 }
 

@@ -11,12 +11,12 @@ test "the risk is right to nine digits, however small it is" {
     (38_025, 0.5, 1 << 56, 3.18725079495e-302),
     (16_777_216, 0.002, 1000, 7.98256724811e-15),
   )
-  expect Goal { tolerance, vector_count, risk: risk * (1.0 + 1e-9) }.is_met_by(size)
-  expect not Goal { tolerance, vector_count, risk: risk * (1.0 - 1e-9) }.is_met_by(size)
+  expect keeps_risk(Goal { tolerance, vector_count, risk: risk * (1.0 + 1e-9) }, size)
+  expect not keeps_risk(Goal { tolerance, vector_count, risk: risk * (1.0 - 1e-9) }, size)
 }
 
 // One vector has no pair.
-expect Goal { tolerance: 0.01, vector_count: 1, risk: 5e-324 }.is_met_by(9)
+expect keeps_risk(Goal { tolerance: 0.01, vector_count: 1, risk: 5e-324 }, 9)
 
 // A separate program found these, by trying each number of bands in turn.
 test "the size is the fewest that will do, for the most extreme goals too" {
@@ -27,7 +27,7 @@ test "the size is the fewest that will do, for the most extreme goals too" {
     (0.5, 1 << 56, 1e-300, 10_929, 38_025),
     (0.99, 1 << 56, 5e-324, 9865, 21_025),
   )
-  expect Goal { tolerance, vector_count, risk }.size_from(least) == needed
+  expect size_from(Goal { tolerance, vector_count, risk }, least) == needed
 }
 
 test "the search gives what trying every size would" {
@@ -35,9 +35,9 @@ test "the search gives what trying every size would" {
   goal = Goal { tolerance: each(0.2, 0.45), vector_count: 2, risk: each(1e-3, 3e-5, 1e-6, 2e-8) }
   var needed = 700
   for size in reverse 9..700 {
-    if goal.is_met_by(size) { needed = size }
-    if size % 7 == 0 and needed < 700 { expect goal.size_from(size) == needed }
+    if keeps_risk(goal, size) { needed = size }
+    if size % 7 == 0 and needed < 700 { expect size_from(goal, size) == needed }
   }
 }
 
-expect Goal { tolerance: 1e-9, vector_count: 2, risk: 0.01 }.size_from(1 << 55) == 1 << 56
+expect size_from(Goal { tolerance: 1e-9, vector_count: 2, risk: 0.01 }, 1 << 55) == 1 << 56

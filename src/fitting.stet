@@ -1,13 +1,13 @@
 // Finds a mapping that's within a tolerance on some examples.
 
-import ./collisions { Goal }
+import ./collisions
 import ./coordinate { Coordinate }
 import ./distortion {
   Distortion, can_measure, is_skipped, keeps_distances, measure, measured_count, skipped_count,
   survey,
 }
 import ./mapping { Mapping, Method }
-import ./planning
+import ./planning { Goal }
 import ./problem { Problem }
 import ./vector { Vector }
 
@@ -21,12 +21,8 @@ pub fn Fit.beats_sparse_form(self) -> Bool { F64(@mapping.output_size) < 2.0 * @
 // to count as equal, and then growing further would only fill the memory.
 const attempt_count = 4
 
-pub data Request { seed: Int, tolerance: F64, vector_count: Size, risk: F64, method: Method? }
-
-// The examples are among the vectors, however few the request counts.
-pub fn Request.goal(self, example_count: Size) -> Goal {
-  Goal { tolerance: @tolerance, vector_count: max(@vector_count, example_count), risk: @risk }
-}
+// What the user asked for. The goal's count of vectors includes the examples.
+pub data Request { goal: Goal, seed: Int, method: Method? }
 
 // The method that's used at a size.
 spec fn method_at<T: Coordinate>(examples: [Vector<T>], request: Request, size: Int) -> Method? {
@@ -40,7 +36,7 @@ spec fn method_at<T: Coordinate>(examples: [Vector<T>], request: Request, size: 
 // A size, with as many more outputs as hashing needs, if that's its method.
 spec fn raised<T: Coordinate>(examples: [Vector<T>], request: Request, size: Int) -> Int {
   if method_at(examples, request, size) != some(Method.hashing) { return size }
-  request.goal(examples.size).size_from(size)
+  collisions.size_from(request.goal, size)
 }
 
 // The size that's tried after `misses` smaller ones have missed the tolerance.
@@ -74,7 +70,7 @@ pub spec fn candidate<T: Coordinate>(
 pub spec fn is_enough<T: Coordinate>(examples: [Vector<T>], request: Request, size: Int) -> Bool {
   mapping = candidate(examples, request, size) else return false
   can_measure(examples, mapping.input_size)
-    and ((measure(mapping, examples).worst() <= request.tolerance) catch _ { false })
+    and ((measure(mapping, examples).worst() <= request.goal.tolerance) catch _ { false })
 }
 
 // Whether one of the four sizes from `first_size` on is enough.
@@ -104,8 +100,7 @@ pub spec fn is_first_fit<T: Coordinate>(
 }
 
 pub fn fit<T: Coordinate>(examples: [Vector<T>], request: Request) -> Fit fails Problem {
-  goal = request.goal(examples.size)
-  fit_from(planning.size_for(goal.tolerance, goal.vector_count, goal.risk), examples, request)
+  fit_from(request.goal.usual_size(), examples, request)
 }
 
 // Tries this size, and then larger ones for as long as the examples are distorted too much.
@@ -121,10 +116,13 @@ fn fit_from<T: Coordinate>(first_size: Int, examples: [Vector<T>], request: Requ
 
   claim if succeeds { is_first_fit(examples, request, first_size, result.mapping) }
   claim if succeeds and result.mapping.method is :hashing {
-    request.goal(examples.size).is_met_by(result.mapping.output_size)
+    collisions.keeps_risk(request.goal, result.mapping.output_size)
   }
 
-  claim if succeeds { keeps_distances(result.mapping, examples, request.tolerance) }
+  claim if succeeds {
+    keeps_distances(result.mapping, examples, request.goal.tolerance)
+  }
+
   claim if succeeds {
     identical(result.distortion, measure(result.mapping, examples))
   }
@@ -142,7 +140,7 @@ fn fit_from<T: Coordinate>(first_size: Int, examples: [Vector<T>], request: Requ
 
     if Size.of(size) is some(least)
         and request.method_for(mean_nonzeros, input_size, least) is :hashing {
-      size = request.goal(examples.size).size_from(least)
+      size = collisions.size_from(request.goal, least)
     }
 
     // So if this size saves nothing or is beyond the limit, the later ones are no better.
@@ -161,7 +159,7 @@ fn fit_from<T: Coordinate>(first_size: Int, examples: [Vector<T>], request: Requ
     prove candidate(examples, request, size) == mapping
     found = survey(mapping, examples)
     worst = found.distortion.worst()
-    if worst <= request.tolerance {
+    if worst <= request.goal.tolerance {
       // Every size skips the same pairs, so a larger one wouldn't help.
       if found.skipped_count > found.distortion.distance_count {
         fail :too_alike(found.skipped_pair.0, found.skipped_pair.1)

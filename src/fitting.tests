@@ -1,7 +1,7 @@
 // The planned size is seldom too small, so these start from one that is.
 
 fn request(tolerance: F64) -> Request {
-  Request { seed: 1, tolerance, vector_count: 0, risk: 0.01, method: :signs }
+  Request { goal: Goal { tolerance, vector_count: 6, risk: 0.01 }, seed: 1, method: :signs }
 }
 
 fn examples(size: Size) -> List<Vector<Int>> {

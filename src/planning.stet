@@ -4,22 +4,26 @@ import ./hashing
 import ./mapping { Method }
 import ./problem { Problem }
 
+// What a size is planned for. The chance that any distance among `vector_count` vectors misses the
+// tolerance should be at most `risk`.
+pub data Goal { tolerance: F64, vector_count: Size, risk: F64 }
+
 // Achlioptas (2003) shows that a squared distance is too long by the fraction e, and likewise too
 // short, with a chance of at most exp(-size * (e^2 / 4 - e^3 / 6)). Those chances are added up
 // for every two vectors, and for each vector and zero. A size too large for an Int is given as the
 // largest Int.
-pub fn size_for(tolerance: F64, vector_count: Size, risk: F64) -> Int fails Problem {
-  claim succeeds == (0.0 < tolerance < 1.0 and 0.0 < risk < 1.0 and vector_count > 0)
+pub fn Goal.usual_size(self) -> Int fails Problem {
+  claim succeeds == (0.0 < @tolerance < 1.0 and 0.0 < @risk < 1.0 and @vector_count > 0)
   claim if succeeds { result >= 1 }
 
-  check_tolerance(tolerance)
-  if not (0.0 < risk < 1.0) { fail :bad_risk(risk) }
-  if vector_count == 0 { fail :nothing_to_measure }
+  check_tolerance(@tolerance)
+  if not (0.0 < @risk < 1.0) { fail :bad_risk(@risk) }
+  if @vector_count == 0 { fail :nothing_to_measure }
 
   // A distance may shrink to 1 - tolerance, which leaves its square less room than growing does.
-  error = tolerance * (2.0 - tolerance)
-  ways_to_miss = F64(vector_count) * (F64(vector_count) + 1.0)
-  size = (ways_to_miss.ln() - risk.ln()) / (error * error * (0.25 - error / 6.0))
+  error = @tolerance * (2.0 - @tolerance)
+  ways_to_miss = F64(@vector_count) * (F64(@vector_count) + 1.0)
+  size = (ways_to_miss.ln() - @risk.ln()) / (error * error * (0.25 - error / 6.0))
   size.ceil().to_int_clamped(1, Int.max_value())
 }
 

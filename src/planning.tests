@@ -1,3 +1,5 @@
+import ../shrink { size_for }
+
 // These sizes were worked out separately, in exact decimal arithmetic.
 test size_for {
   0.1, 1000, 0.01         => 2338
