@@ -3,8 +3,8 @@
 import ./collisions
 import ./coordinate { Coordinate }
 import ./distortion {
-  Distortion, can_measure, is_skipped, keeps_distances, measure, measured_count, skipped_count,
-  survey,
+  Distortion, Survey, can_measure, is_skipped, keeps_distances, measure, measured_count,
+  skipped_count, survey,
 }
 import ./mapping { Mapping, Method }
 import ./planning { Goal }
@@ -24,10 +24,128 @@ const attempt_count = 4
 // What the user asked for. The goal's count of vectors includes the examples.
 pub data Request { goal: Goal, seed: Int, method: Method? }
 
-// The method that's used at a size.
+// All that planning needs to know about the examples.
+type Profile { input_size: Size, mean_nonzeros: F64 }
+
+pub fn fit<T: Coordinate>(examples: [Vector<T>], request: Request) -> Fit fails Problem {
+  fit_from(request.goal.usual_size(), examples, request)
+}
+
+// Fits from a size of `first_size` up, and refuses a fit that checked too little.
+fn fit_from<T: Coordinate>(first_size: Int, examples: [Vector<T>], request: Request) -> Fit
+    fails Problem {
+  require first_size >= 1
+  claim succeeds
+    == (has_a_fit(examples, request, first_size)
+      and skipped_count(examples) <= measured_count(examples))
+  claim if has_a_fit(examples, request, first_size) and fails {
+    fails Problem.too_alike(first, second) and is_skipped(examples, second, first)
+  }
+
+  claim if succeeds { is_first_fit(examples, request, first_size, result.mapping) }
+  claim if succeeds and result.mapping.method is :hashing {
+    collisions.keeps_risk(request.goal, result.mapping.output_size)
+  }
+
+  claim if succeeds {
+    keeps_distances(result.mapping, examples, request.goal.tolerance)
+  }
+
+  claim if succeeds {
+    identical(result.distortion, measure(result.mapping, examples))
+  }
+
+  profile = profile_of(examples)
+  (mapping, found) = first_within_tolerance(first_size, examples, profile, request)
+
+  // Every size skips the same pairs, so a larger one wouldn't help.
+  if found.skipped_count > found.distortion.distance_count {
+    fail :too_alike(found.skipped_pair.0, found.skipped_pair.1)
+  }
+
+  Fit { mapping, distortion: found.distortion, mean_nonzeros: profile.mean_nonzeros }
+}
+
+fn profile_of<T: Coordinate>(examples: [Vector<T>]) -> Profile fails Problem {
+  input_size = examples.first()?.size else fail :nothing_to_measure
+  if examples.first_where(example => example.size != input_size) is some(other) {
+    fail :wrong_size(input_size, other.size)
+  }
+
+  mean_nonzeros = examples.sum(example => F64(example.nonzero_count)) / F64(examples.size)
+  Profile { input_size, mean_nonzeros }
+}
+
+// Checks a mapping on the examples, and grows it by half for as long as it distorts them too much.
+fn first_within_tolerance<T: Coordinate>(
+  first_size: Int,
+  examples: [Vector<T>],
+  profile: Profile,
+  request: Request,
+) -> (Mapping, Survey) fails Problem {
+  require first_size >= 1
+  proved require profile.describes(examples)
+  claim succeeds == has_a_fit(examples, request, first_size)
+  claim if succeeds { is_first_fit(examples, request, first_size, result.0) }
+
+  var least = first_size, worst = 0.0
+  for misses in 0..attempt_count {
+    invariant least >= 1
+    invariant raised(examples, request, least) == size_after(examples, request, first_size, misses)
+    invariant every earlier in 0..misses {
+      not is_enough(examples, request, size_after(examples, request, first_size, earlier))
+    }
+
+    // The sizes only grow, so if `plan` refuses this one as too large, no later one would do.
+    prove every later in misses..4 {
+      size_after(examples, request, first_size, later) >= raised(examples, request, least)
+    }
+
+    mapping = plan(least, profile, request)
+    found = survey(mapping, examples)
+    worst = found.distortion.worst()
+    if worst <= request.goal.tolerance { return (mapping, found) }
+
+    least = mapping.output_size + mapping.output_size.ceil_div(2)
+  }
+
+  fail :too_distorted(worst)
+}
+
+// The mapping to try, which has at least `least` outputs.
+fn plan(least: Int, profile: Profile, request: Request) -> Mapping fails Problem {
+  require least >= 1
+
+  // A tiny tolerance can ask for more outputs than any vector has coordinates, which isn't a Size.
+  usual = Size.of(least) else fail :saves_nothing(least, profile.input_size)
+
+  // The method is chosen twice, since it and the size depend on each other. Hashing may need more
+  // outputs than usual to keep the risk, and with more it may no longer be the quickest method.
+  is_hashed = request.method_for(profile, usual) is :hashing
+  size = if is_hashed { collisions.size_from(request.goal, usual) } else { usual }
+  Mapping(request.method_for(profile, size), request.seed, profile.input_size, size)
+}
+
+fn Request.method_for(self, profile: Profile, output_size: Size) -> Method {
+  @method else planning.method_for(profile.mean_nonzeros, profile.input_size, output_size)
+}
+
+// The rest says, for the claims, which mapping a fit should give.
+
+// Whether the examples all have the profile's size, and it has their mean number of nonzeros.
+spec fn Profile.describes<T: Coordinate>(self, examples: [Vector<T>]) -> Bool {
+  examples.size >= 1
+    and (every example in examples { example.size == @input_size })
+    and identical(
+      @mean_nonzeros,
+      examples.sum(example => F64(example.nonzero_count)) / F64(examples.size),
+    )
+}
+
+// The method that's used at a size. A proof's numbers and lists have no limits, so it tests those.
 spec fn method_at<T: Coordinate>(examples: [Vector<T>], request: Request, size: Int) -> Method? {
   input_size = (try examples.first()).size
-  if not (1 <= size <= 1 << 56) { return none }
+  if not (1 <= size <= 1 << 56 and examples.size <= Size.max_items()) { return none }
 
   mean = examples.sum(example => F64(example.nonzero_count)) / F64(examples.size)
   request.method else planning.method_for(mean, input_size, size)
@@ -97,92 +215,4 @@ pub spec fn is_first_fit<T: Coordinate>(
         not is_enough(examples, request, size_after(examples, request, first_size, earlier))
       }
   }
-}
-
-pub fn fit<T: Coordinate>(examples: [Vector<T>], request: Request) -> Fit fails Problem {
-  fit_from(request.goal.usual_size(), examples, request)
-}
-
-// Tries this size, and then larger ones for as long as the examples are distorted too much.
-fn fit_from<T: Coordinate>(first_size: Int, examples: [Vector<T>], request: Request) -> Fit
-    fails Problem {
-  require first_size >= 1
-  claim succeeds
-    == (has_a_fit(examples, request, first_size)
-      and skipped_count(examples) <= measured_count(examples))
-  claim if has_a_fit(examples, request, first_size) and fails {
-    fails Problem.too_alike(first, second) and is_skipped(examples, second, first)
-  }
-
-  claim if succeeds { is_first_fit(examples, request, first_size, result.mapping) }
-  claim if succeeds and result.mapping.method is :hashing {
-    collisions.keeps_risk(request.goal, result.mapping.output_size)
-  }
-
-  claim if succeeds {
-    keeps_distances(result.mapping, examples, request.goal.tolerance)
-  }
-
-  claim if succeeds {
-    identical(result.distortion, measure(result.mapping, examples))
-  }
-
-  input_size = common_size(examples)
-  mean_nonzeros = examples.sum(example => F64(example.nonzero_count)) / F64(examples.size)
-
-  var size = first_size, worst = 0.0
-  for misses in 0..attempt_count {
-    invariant size >= 1
-    invariant raised(examples, request, size) == size_after(examples, request, first_size, misses)
-    invariant every earlier in 0..misses {
-      not is_enough(examples, request, size_after(examples, request, first_size, earlier))
-    }
-
-    if Size.of(size) is some(least)
-        and request.method_for(mean_nonzeros, input_size, least) is :hashing {
-      size = collisions.size_from(request.goal, least)
-    }
-
-    // So if this size saves nothing or is beyond the limit, the later ones are no better.
-    prove size == size_after(examples, request, first_size, misses)
-    prove every later in misses..4 { size_after(examples, request, first_size, later) >= size }
-    prove if size >= input_size or size > 16_777_216 {
-      not has_a_fit(examples, request, first_size)
-    }
-
-    if size >= input_size { fail :saves_nothing(size, input_size) }
-
-    method = request.method_for(mean_nonzeros, input_size, size)
-    mapping = Mapping(method, request.seed, input_size, size)
-
-    // So this size is enough just when the check below passes.
-    prove candidate(examples, request, size) == mapping
-    found = survey(mapping, examples)
-    worst = found.distortion.worst()
-    if worst <= request.goal.tolerance {
-      // Every size skips the same pairs, so a larger one wouldn't help.
-      if found.skipped_count > found.distortion.distance_count {
-        fail :too_alike(found.skipped_pair.0, found.skipped_pair.1)
-      }
-
-      return Fit { mapping, distortion: found.distortion, mean_nonzeros }
-    }
-
-    size += size.ceil_div(2)
-  }
-
-  fail :too_distorted(worst)
-}
-
-fn Request.method_for(self, mean_nonzeros: F64, input_size: Size, output_size: Size) -> Method {
-  @method else planning.method_for(mean_nonzeros, input_size, output_size)
-}
-
-fn common_size<T: Coordinate>(examples: [Vector<T>]) -> Size fails Problem {
-  size = examples.first()?.size else fail :nothing_to_measure
-  if examples.first_where(example => example.size != size) is some(other) {
-    fail :wrong_size(size, other.size)
-  }
-
-  size
 }
