@@ -10,8 +10,13 @@ import ./vector { Vector }
 // Each ratio is an estimated distance divided by the true one, so 1 is perfect.
 pub data Distortion { lowest_ratio: F64, highest_ratio: F64, distance_count: Int }
 
-// A distortion, and what it says nothing about: the pairs that differ, yet count as equal.
-internal data Survey { distortion: Distortion, skipped_count: Int, skipped_pair: (Int, Int) }
+// A distortion, and what it says nothing about: the skipped pairs, and the last of them if there
+// are any. A pair of positions has the earlier first, here and in the claims.
+internal data Survey { distortion: Distortion, skipped_count: Int, last_skipped: (Int, Int)? }
+
+// What becomes of two examples. Equal ones have equal sketches, and no ratio. Skipped ones differ,
+// yet count as equal.
+type PairKind = equal | skipped | measured
 
 // The largest relative error, in either direction.
 pub fn Distortion.worst(self) -> F64 {
@@ -25,107 +30,6 @@ pub fn Distortion.worst(self) -> F64 {
   max(1.0 - @lowest_ratio, @highest_ratio - 1.0)
 }
 
-// The distance between examples `a` and `b`, or from `a` to zero if they're the same one.
-pub spec fn true_distance<T: Coordinate>(examples: [Vector<T>], a: Int, b: Int) -> F64 {
-  require 0 <= b <= a < examples.size
-
-  if a == b { return examples[a].length() }
-  examples[a].distance(examples[b]) catch _ { 0.0 }
-}
-
-// Whether that distance is measured. It isn't if it's 0, or if it's between two float examples and
-// is at most 1e-12 times the length of the longer one.
-pub spec fn is_measured<T: Coordinate>(examples: [Vector<T>], a: Int, b: Int) -> Bool {
-  require 0 <= b <= a < examples.size
-
-  distance = true_distance(examples, a, b)
-  if T.is_whole or a == b { return distance != 0.0 }
-  distance != 0.0 and not (distance * 1e12 <= max(examples[a].length(), examples[b].length()))
-}
-
-// Whether the two examples differ, yet count as equal.
-pub spec fn is_skipped<T: Coordinate>(examples: [Vector<T>], a: Int, b: Int) -> Bool {
-  0 <= b < a < examples.size
-    and true_distance(examples, a, b) != 0.0
-    and not is_measured(examples, a, b)
-}
-
-// How many distances are measured, those to zero included.
-pub spec fn measured_count<T: Coordinate>(examples: [Vector<T>]) -> Int {
-  range_list(0, examples.size).sum(a => measured_from(examples, a, a + 1))
-}
-
-pub spec fn skipped_count<T: Coordinate>(examples: [Vector<T>]) -> Int {
-  range_list(0, examples.size).sum(a => skipped_from(examples, a, a))
-}
-
-// These two count from example `a` to those before `end`.
-spec fn measured_from<T: Coordinate>(examples: [Vector<T>], a: Int, end: Int) -> Int {
-  range_list(0, end).count(b => 0 <= b <= a < examples.size and is_measured(examples, a, b))
-}
-
-spec fn skipped_from<T: Coordinate>(examples: [Vector<T>], a: Int, end: Int) -> Int {
-  range_list(0, end).count(b => is_skipped(examples, a, b))
-}
-
-// The estimate of a distance that a user would get from their sketches, divided by it.
-pub spec fn ratio_of<T: Coordinate>(
-  mapping: Mapping,
-  examples: [Vector<T>],
-  a: Int,
-  b: Int,
-) -> F64 {
-  require 0 <= b <= a < examples.size
-
-  estimate = {
-    sketch = mapping.project(examples[a])
-    if a == b { sketch.length() } else { sketch.distance(mapping.project(examples[b])) }
-  } catch _ {
-    0.0
-  }
-
-  estimate / true_distance(examples, a, b)
-}
-
-// Whether a ratio is between the lowest and the highest. One that's a NaN makes both of those NaNs.
-pub spec fn Distortion.covers(self, ratio: F64) -> Bool {
-  (@lowest_ratio <= ratio or @lowest_ratio.is_nan())
-    and (ratio <= @highest_ratio or @highest_ratio.is_nan())
-}
-
-// Whether one of the measured distances among the examples and zero has this ratio.
-pub spec fn has_ratio<T: Coordinate>(mapping: Mapping, examples: [Vector<T>], ratio: F64) -> Bool {
-  any a in 0..examples.size {
-    any b in 0..=a {
-      is_measured(examples, a, b) and is_same(ratio_of(mapping, examples, a, b), ratio)
-    }
-  }
-}
-
-pub spec fn is_same(a: F64, b: F64) -> Bool { a == b or (a.is_nan() and b.is_nan()) }
-
-// Whether no measured distance among the examples and zero is off by more than the tolerance.
-pub spec fn keeps_distances<T: Coordinate>(
-  mapping: Mapping,
-  examples: [Vector<T>],
-  tolerance: F64,
-) -> Bool {
-  every a in 0..examples.size {
-    every b in 0..=a {
-      not is_measured(examples, a, b)
-        or (1.0 - ratio_of(mapping, examples, a, b) <= tolerance
-          and ratio_of(mapping, examples, a, b) - 1.0 <= tolerance)
-    }
-  }
-}
-
-// Whether the examples all have this size, and a distance among them and zero is measured.
-pub spec fn can_measure<T: Coordinate>(examples: [Vector<T>], size: Int) -> Bool {
-  (every example in examples { example.size == size }) and any a in 0..examples.size {
-    any b in 0..=a { is_measured(examples, a, b) }
-  }
-}
-
 // Measures the distance between every two examples, and from each one to zero, so the time grows
 // with the square of their number. Two examples that count as equal aren't measured against each
 // other.
@@ -134,9 +38,10 @@ pub fn measure<T: Coordinate>(mapping: Mapping, examples: [Vector<T>]) -> Distor
 
   // No measured distance is distorted more than the result says.
   claim if succeeds {
-    every a in 0..examples.size {
-      every b in 0..=a {
-        not is_measured(examples, a, b) or result.covers(ratio_of(mapping, examples, a, b))
+    every later in 0..examples.size {
+      every earlier in 0..=later {
+        not is_measured(examples, earlier, later)
+          or result.covers(ratio_of(mapping, examples, earlier, later))
       }
     }
   }
@@ -152,82 +57,199 @@ pub fn measure<T: Coordinate>(mapping: Mapping, examples: [Vector<T>]) -> Distor
   survey(mapping, examples).distortion
 }
 
-// Does the work of `measure`, and also counts the pairs that it skips, and gives the last of them.
+// Does the work of `measure`, and also notes the pairs that it skips.
 internal fn survey<T: Coordinate>(mapping: Mapping, examples: [Vector<T>]) -> Survey fails Problem {
   claim succeeds == can_measure(examples, mapping.input_size)
   claim if succeeds {
-    result.distortion.has_recorded(mapping, examples, examples.size, 0)
+    result.distortion.has_recorded(mapping, examples, 0, examples.size)
   }
 
   claim if succeeds { result.distortion.distance_count == measured_count(examples) }
   claim if succeeds { result.skipped_count == skipped_count(examples) }
-  claim if succeeds and result.skipped_count > 0 {
-    is_skipped(examples, result.skipped_pair.1, result.skipped_pair.0)
+  claim if succeeds {
+    names_a_skipped_pair(examples, result.skipped_count, result.last_skipped)
   }
 
   sketches = examples.map(example => mapping.project(example))
   lengths = examples.map(example => example.length())
   var seen = Distortion { lowest_ratio: F64.infinity(), highest_ratio: 0.0, distance_count: 0 }
-  var skipped = 0, skipped_pair = (0, 0)
+  var skipped = 0, last_skipped: (Int, Int)? = none
 
-  for at, example in examples {
-    invariant seen.has_recorded(mapping, examples, at, 0)
-    invariant seen.distance_count == range_list(0, at).sum(a => measured_from(examples, a, a + 1))
-    invariant skipped == range_list(0, at).sum(a => skipped_from(examples, a, a))
-    invariant skipped == 0 or is_skipped(examples, skipped_pair.1, skipped_pair.0)
+  for later, example in examples {
+    invariant seen.has_recorded(mapping, examples, 0, later)
+    invariant seen.distance_count
+      == range_list(0, later).sum(at => measured_from(examples, at, at + 1))
+    invariant skipped == range_list(0, later).sum(at => skipped_from(examples, at, at))
+    invariant names_a_skipped_pair(examples, skipped, last_skipped)
 
     spec (measured_before, skipped_before) = (seen.distance_count, skipped)
-    for other in 0..at {
-      invariant seen.has_recorded(mapping, examples, at, other)
-      invariant seen.distance_count == measured_before + measured_from(examples, at, other)
-      invariant skipped == skipped_before + skipped_from(examples, at, other)
-      invariant skipped == 0 or is_skipped(examples, skipped_pair.1, skipped_pair.0)
+    for earlier in 0..later {
+      invariant seen.has_recorded(mapping, examples, earlier, later)
+      invariant seen.distance_count == measured_before + measured_from(examples, later, earlier)
+      invariant skipped == skipped_before + skipped_from(examples, later, earlier)
+      invariant names_a_skipped_pair(examples, skipped, last_skipped)
 
-      (estimate, distance) =
-        (sketches[at].distance(sketches[other]), example.distance(examples[other]))
-      prove identical(estimate / distance, ratio_of(mapping, examples, at, other))
-      is_close = is_only_rounding<T>(distance, max(lengths[at], lengths[other]))
+      distance = example.distance(examples[earlier])
+      kind = pair_kind<T>(distance, max(lengths[later], lengths[earlier]))
 
       // So the pairs that are recorded are those that the claims call measured.
-      prove is_measured(examples, at, other) == (distance != 0.0 and not is_close)
-      if not is_close {
-        seen.record(estimate, distance)
-      } else if distance != 0.0 {
-        skipped += 1
-        skipped_pair = (other, at)
+      prove is_measured(examples, earlier, later) == (kind is :measured)
+      match kind {
+        :equal => {}
+        :skipped => {
+          skipped += 1
+          last_skipped = (earlier, later)
+        }
+        :measured => {
+          ratio = sketches[later].distance(sketches[earlier]) / distance
+          prove identical(ratio, ratio_of(mapping, examples, earlier, later))
+          seen.record(ratio)
+        }
       }
     }
 
-    (estimate, length) = (sketches[at].length(), lengths[at])
-    prove identical(estimate / length, ratio_of(mapping, examples, at, at))
-    seen.record(estimate, length)
+    // Each example is also measured against zero, unless it's all zeros.
+    if lengths[later] != 0.0 {
+      ratio = sketches[later].length() / lengths[later]
+      prove identical(ratio, ratio_of(mapping, examples, later, later))
+      seen.record(ratio)
+    }
   }
 
   if seen.distance_count == 0 { fail :nothing_to_measure }
-  Survey { distortion: seen, skipped_count: skipped, skipped_pair }
+  Survey { distortion: seen, skipped_count: skipped, last_skipped }
 }
 
-// A sketch of floats is rounded in proportion to its vector's length, so no size would keep a
-// distance that's far smaller. Multiplying the length by 1e-12 instead could underflow.
-fn is_only_rounding<T: Coordinate>(distance: F64, longer_length: F64) -> Bool {
-  not T.is_whole and distance * 1e12 <= longer_length
+fn pair_kind<T: Coordinate>(distance: F64, longer_length: F64) -> PairKind {
+  if distance == 0.0 { return :equal }
+
+  // A sketch of floats is rounded in proportion to its vector's length, so no size would keep a
+  // distance that's far smaller. Multiplying the length by 1e-12 instead could underflow.
+  if not T.is_whole and distance * 1e12 <= longer_length { :skipped } else { :measured }
 }
 
-fn Distortion.record(edit self, estimate: F64, distance: F64) {
-  claim if distance == 0.0 { identical(self, old self) } else { @covers(estimate / distance) }
-  claim every ratio: F64 {
-    if (old self).covers(ratio) { @covers(ratio) }
+fn Distortion.record(edit self, ratio: F64) {
+  claim @covers(ratio)
+  claim every other: F64 {
+    if (old self).covers(other) { @covers(other) }
   }
 
-  claim is_same(@lowest_ratio, old @lowest_ratio) or is_same(@lowest_ratio, estimate / distance)
-  claim is_same(@highest_ratio, old @highest_ratio) or is_same(@highest_ratio, estimate / distance)
-  claim @distance_count == old @distance_count + Int(distance != 0.0)
+  claim is_same(@lowest_ratio, old @lowest_ratio) or is_same(@lowest_ratio, ratio)
+  claim is_same(@highest_ratio, old @highest_ratio) or is_same(@highest_ratio, ratio)
+  claim @distance_count == old @distance_count + 1
 
-  // Equal vectors have equal sketches, and no ratio.
-  if distance == 0.0 { return }
-
-  ratio = estimate / distance
   @lowest_ratio = min(@lowest_ratio, ratio)
   @highest_ratio = max(@highest_ratio, ratio)
   @distance_count += 1
+}
+
+// The rest says, for the claims, which distances should be measured and what their ratios are.
+
+// The distance between two examples, or from one to zero if they're the same one.
+pub spec fn true_distance<T: Coordinate>(examples: [Vector<T>], earlier: Int, later: Int) -> F64 {
+  require 0 <= earlier <= later < examples.size
+
+  if earlier == later { return examples[later].length() }
+  examples[later].distance(examples[earlier]) catch _ { 0.0 }
+}
+
+// Whether that distance is measured. It isn't if it's 0, or if it's between two float examples and
+// is at most 1e-12 times the length of the longer one.
+pub spec fn is_measured<T: Coordinate>(examples: [Vector<T>], earlier: Int, later: Int) -> Bool {
+  require 0 <= earlier <= later < examples.size
+
+  distance = true_distance(examples, earlier, later)
+  if T.is_whole or earlier == later { return distance != 0.0 }
+  distance != 0.0
+    and not (distance * 1e12 <= max(examples[later].length(), examples[earlier].length()))
+}
+
+// Whether the two examples differ, yet count as equal.
+pub spec fn is_skipped<T: Coordinate>(examples: [Vector<T>], earlier: Int, later: Int) -> Bool {
+  0 <= earlier < later < examples.size
+    and true_distance(examples, earlier, later) != 0.0
+    and not is_measured(examples, earlier, later)
+}
+
+// How many distances are measured, those to zero included.
+pub spec fn measured_count<T: Coordinate>(examples: [Vector<T>]) -> Int {
+  range_list(0, examples.size).sum(later => measured_from(examples, later, later + 1))
+}
+
+pub spec fn skipped_count<T: Coordinate>(examples: [Vector<T>]) -> Int {
+  range_list(0, examples.size).sum(later => skipped_from(examples, later, later))
+}
+
+// These two count from the example `later` to those before `end`.
+spec fn measured_from<T: Coordinate>(examples: [Vector<T>], later: Int, end: Int) -> Int {
+  range_list(0, end).count(
+    earlier => 0 <= earlier <= later < examples.size and is_measured(examples, earlier, later)
+  )
+}
+
+spec fn skipped_from<T: Coordinate>(examples: [Vector<T>], later: Int, end: Int) -> Int {
+  range_list(0, end).count(earlier => is_skipped(examples, earlier, later))
+}
+
+// The estimate of a distance that a user would get from their sketches, divided by it.
+pub spec fn ratio_of<T: Coordinate>(
+  mapping: Mapping,
+  examples: [Vector<T>],
+  earlier: Int,
+  later: Int,
+) -> F64 {
+  require 0 <= earlier <= later < examples.size
+
+  estimate = {
+    sketch = mapping.project(examples[later])
+    if earlier == later {
+      sketch.length()
+    } else {
+      sketch.distance(mapping.project(examples[earlier]))
+    }
+  } catch _ {
+    0.0
+  }
+
+  estimate / true_distance(examples, earlier, later)
+}
+
+// Whether a ratio is between the lowest and the highest. One that's a NaN makes both of those NaNs.
+pub spec fn Distortion.covers(self, ratio: F64) -> Bool {
+  (@lowest_ratio <= ratio or @lowest_ratio.is_nan())
+    and (ratio <= @highest_ratio or @highest_ratio.is_nan())
+}
+
+// Whether one of the measured distances among the examples and zero has this ratio.
+pub spec fn has_ratio<T: Coordinate>(mapping: Mapping, examples: [Vector<T>], ratio: F64) -> Bool {
+  any later in 0..examples.size {
+    any earlier in 0..=later {
+      is_measured(examples, earlier, later)
+        and is_same(ratio_of(mapping, examples, earlier, later), ratio)
+    }
+  }
+}
+
+pub spec fn is_same(a: F64, b: F64) -> Bool { a == b or (a.is_nan() and b.is_nan()) }
+
+// Whether no measured distance among the examples and zero is off by more than the tolerance.
+pub spec fn keeps_distances<T: Coordinate>(
+  mapping: Mapping,
+  examples: [Vector<T>],
+  tolerance: F64,
+) -> Bool {
+  every later in 0..examples.size {
+    every earlier in 0..=later {
+      not is_measured(examples, earlier, later)
+        or (1.0 - ratio_of(mapping, examples, earlier, later) <= tolerance
+          and ratio_of(mapping, examples, earlier, later) - 1.0 <= tolerance)
+    }
+  }
+}
+
+// Whether the examples all have this size, and a distance among them and zero is measured.
+pub spec fn can_measure<T: Coordinate>(examples: [Vector<T>], size: Int) -> Bool {
+  (every example in examples { example.size == size }) and any later in 0..examples.size {
+    any earlier in 0..=later { is_measured(examples, earlier, later) }
+  }
 }

@@ -39,7 +39,7 @@ fn fit_from<T: Coordinate>(first_size: Int, examples: [Vector<T>], request: Requ
     == (has_a_fit(examples, request, first_size)
       and skipped_count(examples) <= measured_count(examples))
   claim if has_a_fit(examples, request, first_size) and fails {
-    fails Problem.too_alike(first, second) and is_skipped(examples, second, first)
+    fails Problem.too_alike(first, second) and is_skipped(examples, first, second)
   }
 
   claim if succeeds { is_first_fit(examples, request, first_size, result.mapping) }
@@ -59,8 +59,9 @@ fn fit_from<T: Coordinate>(first_size: Int, examples: [Vector<T>], request: Requ
   (mapping, found) = first_within_tolerance(first_size, examples, profile, request)
 
   // Every size skips the same pairs, so a larger one wouldn't help.
-  if found.skipped_count > found.distortion.distance_count {
-    fail :too_alike(found.skipped_pair.0, found.skipped_pair.1)
+  if found.last_skipped is some((first, second))
+      and found.skipped_count > found.distortion.distance_count {
+    fail :too_alike(first, second)
   }
 
   Fit { mapping, distortion: found.distortion, mean_nonzeros: profile.mean_nonzeros }

@@ -1,22 +1,24 @@
-// What `measure` knows partway through.
+// What `survey` knows partway through its loops.
 
 part of distortion
 
-// Whether this sums up just the distances that come before the one between `at` and `other`.
+// Whether this sums up just the distances that come before the one between `earlier` and `later`.
 spec fn Distortion.has_recorded<T: Coordinate>(
   self,
   mapping: Mapping,
   examples: [Vector<T>],
-  at: Int,
-  other: Int,
+  earlier: Int,
+  later: Int,
 ) -> Bool {
   @distance_count >= 0
-    and (@distance_count > 0) == (any a in 0..examples.size {
-      any b in 0..=a { is_before(a, b, at, other) and is_measured(examples, a, b) }
+    and (@distance_count > 0) == (any b in 0..examples.size {
+      any a in 0..=b {
+        is_before(a, b, earlier, later) and is_measured(examples, a, b)
+      }
     })
-    and (every a in 0..examples.size {
-      every b in 0..=a {
-        if is_before(a, b, at, other) {
+    and (every b in 0..examples.size {
+      every a in 0..=b {
+        if is_before(a, b, earlier, later) {
           not is_measured(examples, a, b) or @covers(ratio_of(mapping, examples, a, b))
         }
       }
@@ -29,4 +31,15 @@ spec fn Distortion.has_recorded<T: Coordinate>(
     and (@highest_ratio == 0.0 or has_ratio(mapping, examples, @highest_ratio))
 }
 
-spec fn is_before(a: Int, b: Int, at: Int, other: Int) -> Bool { a < at or (a == at and b < other) }
+spec fn is_before(a: Int, b: Int, earlier: Int, later: Int) -> Bool {
+  b < later or (b == later and a < earlier)
+}
+
+// Whether the pair is a skipped one, or else none was skipped.
+spec fn names_a_skipped_pair<T: Coordinate>(
+  examples: [Vector<T>],
+  count: Int,
+  pair: (Int, Int)?,
+) -> Bool {
+  if pair is some((earlier, later)) { is_skipped(examples, earlier, later) } else { count == 0 }
+}
