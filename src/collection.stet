@@ -7,7 +7,7 @@ import bytes { Bytes }
 import json { Json }
 import ./coordinate { Coordinate }
 import ./mapping { Mapping }
-import ./packed { Packed, are_widened, pack }
+import ./packed { Packed, pack }
 import ./problem { Problem }
 import ./query { Query }
 import ./rows { Rows }
@@ -16,7 +16,8 @@ import ./search {
 }
 import ./sketch { Sketch }
 
-// A call that's refused leaves a collection as it was.
+// A sketch is in `narrow` if its numbers all fit in two bytes, and otherwise in `wide`. A call
+// that's refused leaves a collection as it was.
 pub type Collection<T: Coordinate> { made_by: Mapping, narrow: Rows<i16>, wide: Rows<T> }
   claim @narrow.width() == @made_by.output_size == @wide.width()
   claim every id: Int { not (@narrow.has(id) and @wide.has(id)) }
@@ -57,9 +58,6 @@ pub fn Collection.put(edit self, id: Int, sketch: Sketch<T>) fails Problem {
 // Returns a copy of a stored sketch, with exactly its numbers.
 pub fn Collection.get(self, id: Int) -> Sketch<T> fails Problem {
   claim if @has(id) { succeeds and @holds(id, result) } else { fails Problem.unknown_id(_) }
-  claim if succeeds {
-    every row, value in result.values { identical(value, @number(id, row)) }
-  }
 
   @sketch_at(@position(id) else fail :unknown_id(id))
 }
@@ -132,26 +130,9 @@ fn Collection.sketch_at(self, at: Size) -> Sketch<T> {
   Sketch { made_by: @made_by, values: @packed_at(at).unpacked() }
 }
 
-// The rest says, for the claims, what's stored.
+// The rest says, for the claims, what's stored. It all comes down to `has` and `number`.
 
 pub spec fn Collection.has(self, id: Int) -> Bool { @narrow.has(id) or @wide.has(id) }
-
-// Whether exactly this sketch is stored under the id.
-pub spec fn Collection.holds(self, id: Int, sketch: Sketch<T>) -> Bool {
-  sketch.made_by == @made_by
-    and if @narrow.position(id) is some(at) {
-      are_widened(sketch.values, @narrow.row_at(at))
-    } else {
-      @wide.holds(id, sketch.values)
-    }
-}
-
-// Whether the mapping and all the other ids are as they were before.
-pub spec fn Collection.differs_only_at(self, id: Int, before: Collection<T>) -> Bool {
-  @made_by == before.made_by and every other: Int {
-    other == id or (@narrow.keeps(other, before.narrow) and @wide.keeps(other, before.wide))
-  }
-}
 
 // One of the unscaled numbers that are stored under an id.
 pub spec fn Collection.number(self, id: Int, row: Size) -> T {
@@ -161,8 +142,22 @@ pub spec fn Collection.number(self, id: Int, row: Size) -> T {
   0
 }
 
+// Whether exactly this sketch is stored under the id.
+pub spec fn Collection.holds(self, id: Int, sketch: Sketch<T>) -> Bool {
+  sketch.made_by == @made_by
+    and @has(id)
+    and every row, value in sketch.values { identical(value, @number(id, row)) }
+}
+
 // Whether the id has the same numbers as in another collection, or is in neither.
 pub spec fn Collection.keeps(self, id: Int, other: Collection<T>) -> Bool {
   @has(id) == other.has(id)
     and every row in 0..@made_by.output_size { identical(@number(id, row), other.number(id, row)) }
+}
+
+// Whether the mapping is as before, and every other id keeps its numbers, in as much room.
+pub spec fn Collection.differs_only_at(self, id: Int, before: Collection<T>) -> Bool {
+  @made_by == before.made_by and every other: Int {
+    other == id or (@keeps(other, before) and @narrow.has(other) == before.narrow.has(other))
+  }
 }

@@ -25,7 +25,7 @@ internal spec fn Packed.holds(self, values: [T]) -> Bool {
   }
 }
 
-internal spec fn are_widened<T: Coordinate>(values: [T], numbers: [i16]) -> Bool {
+spec fn are_widened<T: Coordinate>(values: [T], numbers: [i16]) -> Bool {
   numbers.size == values.size
     and every row, number in numbers { identical(values[row], T.widened(number)) }
 }

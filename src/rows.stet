@@ -11,13 +11,17 @@ internal spec fn Rows.width(self) -> Size { @pages.width }
 internal spec fn Rows.has(self, id: Int) -> Bool { @ids.has(id) }
 
 // Whether exactly this row is under the id.
-internal spec fn Rows.holds(self, id: Int, row: [N]) -> Bool {
+internal spec fn Rows.has_row(self, id: Int, row: [N]) -> Bool {
   @ids.position(id) is some(at) and identical(@pages.row(at), row)
 }
 
 // Whether the id has the row that it had before, or still has none.
-internal spec fn Rows.keeps(self, id: Int, before: Rows<N>) -> Bool {
-  if before.ids.position(id) is some(at) { @holds(id, before.pages.row(at)) } else { not @has(id) }
+internal spec fn Rows.has_same_row(self, id: Int, before: Rows<N>) -> Bool {
+  if before.ids.position(id) is some(at) {
+    @has_row(id, before.pages.row(at))
+  } else {
+    not @has(id)
+  }
 }
 
 internal fn Rows.new(width: Size) -> Rows<N> {
@@ -52,8 +56,8 @@ internal fn Rows.position(self, id: Int) -> Size? { @ids.position(id) }
 
 internal fn Rows.put(edit self, id: Int, row: [N]) {
   require row.size == @pages.width
-  claim @holds(id, row) and @width() == (old self).width()
-  claim every other: Int { other == id or @keeps(other, old self) }
+  claim @has_row(id, row) and @width() == (old self).width()
+  claim every other: Int { other == id or @has_same_row(other, old self) }
 
   if @ids.position(id) is some(at) { return @pages.set(at, row) }
   @ids.add(id)
@@ -63,7 +67,7 @@ internal fn Rows.put(edit self, id: Int, row: [N]) {
 // Returns false if there's no such row.
 internal fn Rows.remove(edit self, id: Int) -> Bool {
   claim result == (old self).has(id) and not @has(id) and @width() == (old self).width()
-  claim every other: Int { other == id or @keeps(other, old self) }
+  claim every other: Int { other == id or @has_same_row(other, old self) }
   claim result or identical(self, old self)
 
   at = @ids.position(id) else return false
