@@ -58,6 +58,8 @@ fn fit_from<T: Coordinate>(first_size: Int, examples: [Vector<T>], request: Requ
   profile = profile_of(examples)
   (mapping, found) = first_within_tolerance(first_size, examples, profile, request)
 
+  prove found.distortion.distance_count >= 0
+
   // Every size skips the same pairs, so a larger one wouldn't help.
   if found.last_skipped is some((first, second))
       and found.skipped_count > found.distortion.distance_count {
@@ -88,6 +90,16 @@ fn first_within_tolerance<T: Coordinate>(
   proved require profile.describes(examples)
   claim succeeds == has_a_fit(examples, request, first_size)
   claim if succeeds { is_first_fit(examples, request, first_size, result.0) }
+  claim if succeeds {
+    result.1.skipped_count == skipped_count(examples)
+      and result.1.distortion.distance_count == measured_count(examples)
+      and (result.1.skipped_count == 0 or result.1.last_skipped is not none)
+  }
+
+  claim if succeeds {
+    1.0 - result.1.distortion.lowest_ratio <= request.goal.tolerance
+      and result.1.distortion.highest_ratio - 1.0 <= request.goal.tolerance
+  }
 
   var least = first_size, worst = 0.0
   for misses in 0..attempt_count {

@@ -14,6 +14,7 @@
 
 part proofs/hadamard
 
+import ./blocks { block_size }
 import ./coordinate {
   Coordinate, are_far_from_overflow, fits, has_negation, has_room, magnitude, sign, signed,
 }
@@ -242,16 +243,6 @@ fn add_block<T: Coordinate>(
 
   proof total_fits(vector, start + block.size)
   add_rows(edit out, row_words, block, start)
-}
-
-// A power of two that's a multiple of 64. With at least twice as many items as there are outputs,
-// picking the outputs from a block takes less time than transforming it.
-fn block_size(output_size: Size) -> Size {
-  proved require output_size <= 1 << 48
-  claim never panics
-  claim result >= 64 and result.is_power_of_two()
-
-  max(64, 2 << output_size.bit_width())
 }
 
 simd fn flip_signs<T: Coordinate>(edit block: [T], key: u64, start: Size) {

@@ -8,13 +8,15 @@
 
 part proofs/shuffle
 
+import ./blocks
 import ./coordinate { Coordinate }
 import ./draw
 
 internal type Shuffle { key: u64, internal readonly block_size: Size }
   where 64 <= block_size <= 1 << 32 and block_size.is_power_of_two()
 
-// The blocks are those of the Hadamard transform. Its key has two other streams, 0 and 1.
+// The Hadamard transform's key has two other streams, 0 and 1. The block's size is written out
+// again here, so that a change to `blocks.block_size` fails a proof.
 internal spec fn shuffle_of(key: u64, output_size: Size) -> Shuffle {
   require output_size <= 1 << 24
 
@@ -65,7 +67,7 @@ internal fn Shuffle.new(key: u64, output_size: Size) -> Shuffle {
   require output_size <= 1 << 24
   claim result == shuffle_of(key, output_size)
 
-  Shuffle { key: draw.word(key, 2), block_size: max(64, 2 << output_size.bit_width()) }
+  Shuffle { key: draw.word(key, 2), block_size: blocks.block_size(output_size) }
 }
 
 internal fn Shuffle.place(self, column: Size) -> Size {
