@@ -1,44 +1,18 @@
-// This file is only here for its proofs. A generic function's claims are proved for the types that
-// it's used with, so these functions use each one with both kinds of number.
+// The package's promises that take several calls to state. Each function here makes the real calls,
+// and claims how their results agree. The three main promises come first. A promise about one call
+// is a claim on that function itself, such as `fit` in shrink.stet.
+
+part src/proofs/products, src/proofs/stubs
 
 // These cover the whole package. In shrink.stet they would have each user's release prove the
 // guards again, which fails, since it won't use our claims for that. test/user.sh would notice.
 must only panic explicitly
 must terminate
 
-import ./shrink { Collection, Coordinate, Fit, Mapping, Sketch, Vector }
+import ./shrink { Collection, Coordinate, Mapping, Sketch, Vector }
 import ./src/coordinate { are_within_limit, fits }
 import ./src/search { high_end, low_end }
 import ./src/vector { has_distinct_indexes, same_total }
-
-pub fn fit_whole(examples: [Vector<Int>], seed: Int, tolerance: F64) -> Fit {
-  shrink.fit(examples, seed, tolerance)
-}
-
-pub fn fit_floats(examples: [Vector<F64>], seed: Int, tolerance: F64) -> Fit {
-  shrink.fit(examples, seed, tolerance)
-}
-
-// However you came by a mapping, and so by a sketch, it has at most 16,777,216 outputs.
-pub proof fn outputs_are_limited(mapping: Mapping, whole: Sketch<Int>, floats: Sketch<F64>) {
-  claim mapping.output_size <= 16_777_216
-  claim whole.unscaled().size <= 16_777_216 and floats.unscaled().size <= 16_777_216
-}
-
-pub fn both_zeros(mapping: Mapping) -> (Sketch<Int>, Sketch<F64>) {
-  (mapping.zero<Int>(), mapping.zero<F64>())
-}
-
-pub fn use_floats(
-  mapping: Mapping,
-  edit a: Sketch<F64>,
-  b: Sketch<F64>,
-  index: Int,
-  change: F64,
-) -> F64 {
-  mapping.update(edit a, index, change)
-  a.plus(b).distance(a.minus(b))
-}
 
 // For whole numbers, the unscaled projection of a sum is the sum of the projections.
 pub fn project_sum(mapping: Mapping, a: Vector<Int>, b: Vector<Int>, sum: Vector<Int>) -> Bool {
@@ -55,19 +29,6 @@ pub fn project_sum(mapping: Mapping, a: Vector<Int>, b: Vector<Int>, sum: Vector
 
   projected = mapping.project(sum)
   add_whole(mapping.project(a), mapping.project(b)).unscaled() == projected.unscaled()
-}
-
-proof fn products_add_up(
-  mapping: Mapping,
-  a: Vector<Int>,
-  b: Vector<Int>,
-  sum: Vector<Int>,
-  row: Size,
-  count: Size,
-) {
-  require every index in 0..count { sum.at(index) == a.at(index) + b.at(index) }
-  claim mapping.product(sum, row, count)
-    == mapping.product(a, row, count) + mapping.product(b, row, count)
 }
 
 // The sparse and dense forms of a vector of whole numbers have the same projection.
@@ -125,22 +86,10 @@ pub fn update_or_project(
   sketch.unscaled() == projected.unscaled()
 }
 
-proof fn products_differ(
-  mapping: Mapping,
-  before: Vector<Int>,
-  after: Vector<Int>,
-  index: Size,
-  change: Int,
-  row: Size,
-  count: Size,
-) {
-  require every at in 0..count {
-    after.at(at) == before.at(at) + if at == index { change } else { 0 }
-  }
-
-  claim mapping.product(after, row, count)
-    == mapping.product(before, row, count)
-      + if index < count { mapping.entry(row, index) * change } else { 0 }
+// However you came by a mapping, and so by a sketch, it has at most 16,777,216 outputs.
+pub proof fn outputs_are_limited(mapping: Mapping, whole: Sketch<Int>, floats: Sketch<F64>) {
+  claim mapping.output_size <= 16_777_216
+  claim whole.unscaled().size <= 16_777_216 and floats.unscaled().size <= 16_777_216
 }
 
 // Adding sketches of whole numbers is exact, and is refused only if a sum doesn't fit.
@@ -191,17 +140,6 @@ pub fn subtract_floats(a: Sketch<F64>, b: Sketch<F64>) -> Sketch<F64> {
   a.minus(b)
 }
 
-pub fn scale_both(whole: Sketch<Int>, floats: Sketch<F64>) -> (List<F64>, List<F64>) {
-  (whole.scaled(), floats.scaled())
-}
-
-pub fn both_float_forms(
-  values: List<F64>,
-  entries: List<(Int, F64)>,
-) -> (Vector<F64>, Vector<F64>) {
-  (Vector.dense(values), Vector.sparse(values.size, entries))
-}
-
 // A sketch comes back from a collection with exactly its numbers, whatever is done to another id.
 fn put_and_get<T: Coordinate>(
   edit collection: Collection<T>,
@@ -246,34 +184,6 @@ fn merge_and_get<T: Coordinate>(
 
   totals.merge(other)
   totals.get(id)
-}
-
-fn use_collection<T: Coordinate>(
-  sketch: Sketch<T>,
-  change: T,
-  count: Int,
-  radius: F64,
-  tolerance: F64?,
-) {
-  var collection = Collection<T>(sketch.mapping())
-  _ = put_and_get(edit collection, 1, sketch, 2, sketch, 0, change)
-  _ = merge_and_get(edit collection, Collection<T>(sketch.mapping()), 1)
-  _ = collection.ids()
-  _ = Collection<T>.from_stand_in(collection.stand_in())
-  _ = collection.nearest(sketch, count, tolerance)
-  _ = collection.within(sketch, radius, tolerance)
-  _ = collection.pairs_within(radius, tolerance)
-}
-
-pub fn use_collections(
-  whole: Sketch<Int>,
-  floats: Sketch<F64>,
-  count: Int,
-  radius: F64,
-  tolerance: F64?,
-) {
-  use_collection(whole, 1, count, radius, tolerance)
-  use_collection(floats, 1.0, count, radius, tolerance)
 }
 
 // If an estimate is within the tolerance, as `measure` would judge it, its low end is within any
