@@ -2,7 +2,9 @@
 
 import random
 import shrink { Collection, Mapping, Method, Vector }
-import ./stored { brief, brief_pairs, collection_of, five_points, point, small_mapping }
+import ./helpers/sample_collections {
+  brief, brief_pairs, collection_of, five_points, point, small_mapping,
+}
 
 fn ends(low: F64, high: F64) -> Text { "{low.to_fixed(2)} to {high.to_fixed(2)}" }
 

@@ -1,5 +1,7 @@
 import shrink { Collection, Coordinate, Mapping, Method, Sketch, Vector }
-import ./stored { brief, collection_of, five_points, holds, point, small_mapping }
+import ./helpers/sample_collections {
+  brief, collection_of, five_points, holds, point, small_mapping,
+}
 
 test "a collection gives its mapping, its count and its ids in rising order" {
   collection = collection_of(five_points)

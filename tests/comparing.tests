@@ -1,6 +1,6 @@
 import math
 import shrink { Mapping, Method, Vector }
-import ./cases { Density, Shape, entries_of, whole_numbers }
+import ./helpers/generated_inputs { Density, Shape, entries_of, whole_numbers }
 import ./model
 
 test "the projection of a sum is the sum of the projections" (

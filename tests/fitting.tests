@@ -1,5 +1,5 @@
 import shrink { Mapping, Method, Vector }
-import ./cases { Density, floats, whole_numbers }
+import ./helpers/generated_inputs { Density, floats, whole_numbers }
 import ./model
 
 fn examples_with(size: Size, nonzeros: Size) -> List<Vector<Int>> {

@@ -1,16 +1,9 @@
 // A mapping has at most 16,777,216 outputs. No test here makes a sketch that large.
 
 import bytes
-import codec
 import json
 import shrink { Mapping, Method, Vector }
-
-fn saved_mapping(output_size: Int) -> Text {
-  `{"method":"signs","seed":1,"input_size":1125899906842624,"output_size":SIZE}`.replace(
-    "SIZE",
-    "{output_size}",
-  )
-}
+import ./helpers/saves { from_hex, saved_mapping }
 
 test "a mapping can't be made with more outputs than the limit" {
   method = each(Method.all)
@@ -20,14 +13,15 @@ test "a mapping can't be made with more outputs than the limit" {
 }
 
 test "a saved mapping with more outputs than the limit fails to read" {
-  expect json.try_decode<Mapping>(saved_mapping(each(16_777_217, 1_000_000_000_000_000))) is none
-  expect json.decode<Mapping>(saved_mapping(16_777_216)).output_size == 16_777_216
+  beyond = each(16_777_217, 1_000_000_000_000_000)
+  expect json.try_decode<Mapping>(saved_mapping(1 << 50, beyond)) is none
+  expect json.decode<Mapping>(saved_mapping(1 << 50, 16_777_216)).output_size == 16_777_216
 }
 
 // The version before the limit wrote these, for 16,777,216 outputs and for one more.
 test "stored bytes read back only within the limit" {
-  within = codec.from_hex("842816cb56755ce9ec1b000000011e00000000000004c0a5c001") else panic("hex")
-  beyond = codec.from_hex("842816cb56755ce9ec1b010000011e00000000000004c0a5c001") else panic("hex")
+  within = from_hex("842816cb56755ce9ec1b000000011e00000000000004c0a5c001")
+  beyond = from_hex("842816cb56755ce9ec1b010000011e00000000000004c0a5c001")
   expect bytes.try_decode<Mapping>(within) == Mapping(:signs, 1, 1 << 50, 16_777_216)
   expect bytes.encode(Mapping(:signs, 1, 1 << 50, 16_777_216)) == within
   expect bytes.try_decode<Mapping>(beyond) is none

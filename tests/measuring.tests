@@ -1,5 +1,5 @@
 import shrink { Distortion, Mapping, Method, Vector }
-import ./cases { Density, Shape, whole_numbers }
+import ./helpers/generated_inputs { Density, Shape, whole_numbers }
 import ./model
 
 type Recipes = List<(Density, u8)> where it.size <= 4

@@ -1,7 +1,9 @@
 import bytes
 import json
 import shrink { Collection, Coordinate, Mapping, Sketch, Vector }
-import ./stored { brief, brief_pairs, collection_of, holds, point, small_mapping }
+import ./helpers/sample_collections {
+  brief, brief_pairs, collection_of, holds, point, small_mapping,
+}
 
 const totals = [(7, 10), (-2, 14), (3, 6)]
 const today = [(3, 4), (7, -10), (9, 30)]

@@ -1,5 +1,5 @@
 import shrink { Mapping, Method, Vector }
-import ./cases { Density, Shape, entries_of, floats, whole_numbers }
+import ./helpers/generated_inputs { Density, Shape, entries_of, floats, whole_numbers }
 import ./model
 
 test "a projection is the matrix times the vector" (shape: Shape, density: Density, seed: Int) {

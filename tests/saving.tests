@@ -2,7 +2,8 @@ import bytes
 import codec
 import json
 import shrink { Mapping, Method, Sketch, Vector }
-import ./cases { Density, Shape, floats, whole_numbers }
+import ./helpers/generated_inputs { Density, Shape, floats, whole_numbers }
+import ./helpers/saves { from_hex, saved_mapping }
 
 // Users keep sketches, so these numbers must never change. They were worked out by a separate
 // program.
@@ -89,18 +90,14 @@ test "stored bytes that hold a NaN or an infinity are refused" {
     is none
 }
 
-fn from_hex(text: Str) -> List<u8> { codec.from_hex(text) else panic("it's hex") }
-
 fn is_same<T: shrink.Coordinate>(found: Sketch<T>?, sketch: Sketch<T>) -> Bool {
   found is some(back)
     and back.mapping() == sketch.mapping()
     and back.unscaled() == sketch.unscaled()
 }
 
-const saved_mapping = `{"method":"signs","seed":1,"input_size":9,"output_size":2}`
-
 fn saved_sketch(numbers: Str) -> Text {
-  `{"mapping":` + saved_mapping + `,"unscaled":` + numbers + "}"
+  `{"mapping":` + saved_mapping(9, 2) + `,"unscaled":` + numbers + "}"
 }
 
 test "a sketch that's read back still refuses other mappings" {
@@ -122,5 +119,5 @@ test "whole numbers saved as JSON also read as floats, rounded, but as bytes the
 test "what no mapping could have written is refused" {
   expect json.try_decode<Sketch<F64>>(saved_sketch("[1,2]")) is not none
   expect json.try_decode<Sketch<F64>>(saved_sketch(each("[1]", "[1,2,3]", `[1,"NaN"]`))) is none
-  expect json.try_decode<Mapping>(saved_mapping.replace("2}", each("0}", "9}"))) is none
+  expect json.try_decode<Mapping>(saved_mapping(9, each(0, 9))) is none
 }

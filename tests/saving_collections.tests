@@ -1,11 +1,11 @@
 import bytes
-import codec
 import json
 import shrink { Collection, Mapping, Vector }
-import ./cases { Density, Shape, floats, whole_numbers }
-import ./stored {
+import ./helpers/generated_inputs { Density, Shape, floats, whole_numbers }
+import ./helpers/sample_collections {
   collection_of, expect_usual_answers, expect_usual_refusals, five_points, point, small_mapping,
 }
+import ./helpers/saves { from_hex }
 
 fn read_back(collection: Collection<Int>, is_json: Bool) -> Collection<Int> {
   if is_json { return json.decode<Collection<Int>>(json.encode(collection)) }
@@ -80,8 +80,6 @@ fn two_sketches<T: shrink.Coordinate>(first: T, second: T) -> Collection<T> {
   collection.put(7, mapping.project(Vector.sparse(9, [(0, second)])))
   collection
 }
-
-fn from_hex(text: Str) -> List<u8> { codec.from_hex(text) else panic("it's hex") }
 
 test "a collection that was stored before still reads back" {
   (exact, rounded) = (two_sketches(3, 70_000), two_sketches(3.0, 0.5))

@@ -1,7 +1,7 @@
 import random
 import shrink { Collection, Coordinate, Mapping, Neighbor, Pair, Sketch, Vector }
-import ./cases { Shape }
-import ./stored {
+import ./helpers/generated_inputs { Shape }
+import ./helpers/sample_collections {
   brief, brief_pairs, collection_of, expect_usual_answers, expect_usual_refusals, five_points,
   point, small_mapping,
 }

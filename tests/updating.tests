@@ -1,5 +1,5 @@
 import shrink { Mapping, Method, Vector }
-import ./cases { Density, Shape, whole_numbers }
+import ./helpers/generated_inputs { Density, Shape, whole_numbers }
 import ./model
 
 test "updates give what projecting the changed vector does" (

@@ -1,4 +1,4 @@
-// Collections for the other tests.
+// Small collections, and what they should answer, for the other tests.
 
 import shrink { Collection, Coordinate, Mapping, Neighbor, Pair, Sketch, Vector }
 
