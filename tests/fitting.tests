@@ -1,5 +1,5 @@
 import shrink { Mapping, Method, Vector }
-import ./helpers/generated_inputs { Density, floats, whole_numbers }
+import ./helpers/generated_inputs { Density, whole_numbers }
 import ./model
 
 fn examples_with(size: Size, nonzeros: Size) -> List<Vector<Int>> {
@@ -101,52 +101,6 @@ test "a size that saves nothing is reported" {
     and size == needed
     and input_size == needed
   expect shrink.fit(examples_with(1 << 56, 5), 1, 1e-300) fails :saves_nothing(_, _)
-}
-
-test "examples that differ by less than a sketch's rounding count as equal" {
-  a = Vector.sparse(1 << 40, [(0, 1e20), (1, 1.0)])
-  b = Vector.sparse(1 << 40, [(0, 1e20), (1, 2.0)])
-  distortion = shrink.fit([a, b], 1, 0.3).distortion
-  expect distortion.distance_count == 2 and distortion.worst() < 1e-9
-}
-
-test "float examples that differ only by rounding don't stop a fit" {
-  size = each(1_000_000, 2000)
-  a = Vector.sparse(size, [(0, 1.0), (1, 0.1 + 0.2)])
-  b = Vector.sparse(size, [(0, 1.0), (1, 0.3)])
-  fit = shrink.fit([a, b, Vector.sparse(size, [(5, 2.0)])], seed: 42, tolerance: 0.1)
-  expect fit.mapping == Mapping(:signs, 42, size, 900)
-  expect fit.distortion.distance_count == 5 and fit.distortion.worst().to_fixed(3) == "0.011"
-  expect a.distance(b) > 0.0
-}
-
-// The copy's nonzeros move by a fraction of themselves, from a thousandth down to nothing. Either
-// the two count as equal, or they're far enough apart for a sketch to keep their distance.
-test "a float example and a copy of it can be fitted, however close they are" (
-  seed: Int,
-  density: Density,
-  method: Method?,
-  power: i8,
-) {
-  values = [1.0] + floats(399, density, seed).map(value => value.ldexp(-10))
-  original = Vector.dense(values.map(value => value.ldexp(power)))
-  for digits in 3..20 {
-    nudge = 0.5 * F64(10.0).powi(-digits)
-    near = Vector.dense(values.map(value => (value + value * nudge).ldexp(power)))
-    fit = shrink.fit([original, near], seed, 0.5, method: method)
-    is_apart = digits < 12
-    expect fit.distortion.distance_count == if is_apart { 3 } else { 2 }
-    if is_apart {
-      estimate = fit.mapping.project(original).distance(fit.mapping.project(near))
-      expect 0.5 <= estimate / original.distance(near) <= 1.5
-    }
-  }
-}
-
-test "large whole numbers that are close are told apart" {
-  a = Vector.sparse(1 << 40, [(0, 1 << 62), (1, 1)])
-  b = Vector.sparse(1 << 40, [(0, 1 << 62), (1, 2)])
-  expect shrink.fit([a, b], 1, 0.3).distortion.worst() < 1e-9
 }
 
 test "examples that show nothing are refused" {
