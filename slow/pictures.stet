@@ -2,15 +2,10 @@
 // among a thousand versions outside the tolerance. It takes minutes, so it isn't in test/.
 
 import shrink { Vector }
+import ../test/helpers/checks { ensure }
 
 const side = 1024
 const version_count = 1000
-
-data Broken { promise: Text }
-
-fn ensure(is_kept: Bool, promise: Str) {
-  if not is_kept { fail Broken { promise } }
-}
 
 // What a version adds to the picture.
 fn patch(version: Size, rows: Size, columns: Size) -> List<(Int, Int)> {

@@ -2,16 +2,10 @@
 // sketches they would take 900 MiB.
 
 import shrink { Collection, Mapping, Vector }
-import unix { Process }
+import ./helpers/checks { ensure, ensure_peak_below }
 
 const size = 1_000_000
 const count = 50_000
-
-data Broken { promise: Text }
-
-fn ensure(is_kept: Bool, promise: Str) {
-  if not is_kept { fail Broken { promise } }
-}
 
 fn main() {
   mapping = Mapping(:hashing, 1, size, 2338)
@@ -33,7 +27,5 @@ fn main() {
   ensure(found == [(123, 0.0)], "the nearest is found")
   ensure(collection.within(query, 2.0, tolerance: 0.1).size == count, "all but one are near")
 
-  :ok(_, _, peak) = Process.resource_usage() else fail Broken { promise: "the peak is known" }
-  Console.print("peaked at {peak >> 20} MiB")
-  ensure(peak < 300 << 20, "the peak is below 300 MiB")
+  ensure_peak_below(300, "50,000 sketches")
 }

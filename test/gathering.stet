@@ -2,16 +2,10 @@
 // memory. Each takes 115 MiB, so there's no room for a copy of either.
 
 import shrink { Collection, Mapping, Vector }
-import unix { Process }
+import ./helpers/checks { ensure, ensure_peak_below }
 
 const size = 1_000_000
 const count = 25_000
-
-data Broken { promise: Text }
-
-fn ensure(is_kept: Bool, promise: Str) {
-  if not is_kept { fail Broken { promise } }
-}
 
 // Id n has the sketch of a 1 at n + day.
 fn collection_for(day: Int) -> Collection<Int> {
@@ -35,9 +29,7 @@ fn check_merged(place: Str, first: Collection<Int>, second: Collection<Int>) {
     ensure(second.get(id).unscaled() == sketch.unscaled(), "the second is unchanged")
   }
 
-  :ok(_, _, peak) = Process.resource_usage() else fail Broken { promise: "it's measured" }
-  Console.print("{place}: peaked at {peak >> 20} MiB")
-  ensure(peak < 300 << 20, "the peak is below 300 MiB")
+  ensure_peak_below(300, place)
 }
 
 fn try_list() {

@@ -3,15 +3,10 @@
 import bytes
 import json
 import shrink { Collection, Mapping, Method, Sketch, Vector }
+import ./helpers/checks { Broken, ensure }
 
 const size = 1 << 50
 const limit = 16_777_216
-
-data Broken { promise: Text }
-
-fn ensure(is_kept: Bool, promise: Str) {
-  if not is_kept { fail Broken { promise } }
-}
 
 fn try_method(method: Method) {
   mapping = Mapping(method, 1, size, limit)

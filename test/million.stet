@@ -3,14 +3,9 @@
 
 import random
 import shrink { Method, Vector }
+import ./helpers/checks { ensure }
 
 const size = 1_000_000
-
-data Broken { promise: Text }
-
-fn ensure(is_kept: Bool, promise: Str) {
-  if not is_kept { fail Broken { promise } }
-}
 
 fn random_values(edit rng: random.Rng, draws: Size) -> List<Int> {
   var values = List.filled(size, 0)

@@ -1,21 +1,9 @@
 // Merges into large totals, and checks the memory and the time that it takes.
 
 import shrink { Collection, Mapping, Vector }
-import unix { Process }
+import ./helpers/checks { ensure, ensure_peak_below, processor_time }
 
 const size = 1_000_000
-
-data Broken { promise: Text }
-
-fn ensure(is_kept: Bool, promise: Str) {
-  if not is_kept { fail Broken { promise } }
-}
-
-// The processor time so far, which other programs don't add to, and the peak in bytes.
-fn usage() -> (Duration, Int) {
-  :ok(user, system, peak) = Process.resource_usage() else fail Broken { promise: "it's measured" }
-  (Duration.from_ms((user + system) / 1000), peak)
-}
 
 // Each collection takes 115 MiB, so there's no room for a copy of either.
 fn try_busy_day() {
@@ -42,9 +30,7 @@ fn try_busy_day() {
     }
   }
 
-  (_, peak) = usage()
-  Console.print("peaked at {peak >> 20} MiB")
-  ensure(peak < 300 << 20, "the peak is below 300 MiB")
+  ensure_peak_below(300, "a busy day")
   ensure(today.get(0).length() == 3.0, "the day's sketches are still there")
 }
 
@@ -57,9 +43,9 @@ fn try_quiet_days() {
   for id in 0..count { totals.put(id, one) }
   today.put(7, one)
 
-  (start, _) = usage()
+  start = processor_time()
   for _ in 0..days { totals.merge(today) }
-  (end, _) = usage()
+  end = processor_time()
   Console.print("{days} quiet days took {end - start}")
   ensure(totals.get(7).length() == F64(days + 1), "every day is added")
   ensure(end - start < 1s, "a quiet day is quick")
