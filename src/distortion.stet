@@ -80,14 +80,12 @@ internal fn survey<T: Coordinate>(mapping: Mapping, examples: [Vector<T>]) -> Su
     invariant seen.distance_count
       == range_list(0, later).sum(at => measured_from(examples, at, at + 1))
     invariant skipped == range_list(0, later).sum(at => skipped_from(examples, at, at))
-    invariant names_a_skipped_pair(examples, skipped, last_skipped)
 
     spec (measured_before, skipped_before) = (seen.distance_count, skipped)
     for earlier in 0..later {
       invariant seen.has_recorded(mapping, examples, earlier, later)
       invariant seen.distance_count == measured_before + measured_from(examples, later, earlier)
       invariant skipped == skipped_before + skipped_from(examples, later, earlier)
-      invariant names_a_skipped_pair(examples, skipped, last_skipped)
 
       distance = example.distance(examples[earlier])
       kind = pair_kind<T>(distance, max(lengths[later], lengths[earlier]))

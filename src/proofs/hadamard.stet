@@ -297,7 +297,6 @@ proof fn shuffled_share<T: Coordinate>(
     prove entry(key, row, order.place_of(start + count - 1)) * vector.at(start + count - 1)
         == sign(is_minus_one(word, start)) * walsh_terms(flipped, word)[slot] by {
       prove order.place_of(start + count - 1) == start + slot
-      cases is_minus_one(word, start)
     }
   }
 }

@@ -70,7 +70,6 @@ proof fn one_more_arrives(shuffle: Shuffle, start: Size, terms: [Int], count: Si
 
     // The last slot is filled from `count` just when `count` goes to it.
     can_be_undone(shuffle, start, count)
-    can_be_undone(shuffle, start, slots - 1)
   }
 }
 
