@@ -64,11 +64,7 @@ internal fn survey<T: Coordinate>(mapping: Mapping, examples: [Vector<T>]) -> Su
     result.distortion.has_recorded(mapping, examples, 0, examples.size)
   }
 
-  claim if succeeds { result.distortion.distance_count == measured_count(examples) }
-  claim if succeeds { result.skipped_count == skipped_count(examples) }
-  claim if succeeds {
-    names_a_skipped_pair(examples, result.skipped_count, result.last_skipped)
-  }
+  claim if succeeds { result.has_counted(examples) }
 
   sketches = examples.map(example => mapping.project(example))
   lengths = examples.map(example => example.length())
@@ -80,12 +76,14 @@ internal fn survey<T: Coordinate>(mapping: Mapping, examples: [Vector<T>]) -> Su
     invariant seen.distance_count
       == range_list(0, later).sum(at => measured_from(examples, at, at + 1))
     invariant skipped == range_list(0, later).sum(at => skipped_from(examples, at, at))
+    invariant names_a_skipped_pair(examples, skipped, last_skipped)
 
     spec (measured_before, skipped_before) = (seen.distance_count, skipped)
     for earlier in 0..later {
       invariant seen.has_recorded(mapping, examples, earlier, later)
       invariant seen.distance_count == measured_before + measured_from(examples, later, earlier)
       invariant skipped == skipped_before + skipped_from(examples, later, earlier)
+      invariant names_a_skipped_pair(examples, skipped, last_skipped)
 
       distance = example.distance(examples[earlier])
       kind = pair_kind<T>(distance, max(lengths[later], lengths[earlier]))
@@ -187,6 +185,22 @@ spec fn measured_from<T: Coordinate>(examples: [Vector<T>], later: Int, end: Int
 
 spec fn skipped_from<T: Coordinate>(examples: [Vector<T>], later: Int, end: Int) -> Int {
   range_list(0, end).count(earlier => is_skipped(examples, earlier, later))
+}
+
+// Whether both counts are right, and so is the pair that it names.
+internal spec fn Survey.has_counted<T: Coordinate>(self, examples: [Vector<T>]) -> Bool {
+  0 <= @distortion.distance_count == measured_count(examples)
+    and @skipped_count == skipped_count(examples)
+    and names_a_skipped_pair(examples, @skipped_count, @last_skipped)
+}
+
+// Whether the pair is a skipped one, or else none was skipped.
+spec fn names_a_skipped_pair<T: Coordinate>(
+  examples: [Vector<T>],
+  count: Int,
+  pair: (Int, Int)?,
+) -> Bool {
+  if pair is some((earlier, later)) { is_skipped(examples, earlier, later) } else { count == 0 }
 }
 
 // The estimate of a distance that a user would get from their sketches, divided by it.

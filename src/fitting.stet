@@ -42,23 +42,8 @@ fn fit_from<T: Coordinate>(first_size: Int, examples: [Vector<T>], request: Requ
     fails Problem.too_alike(first, second) and is_skipped(examples, first, second)
   }
 
-  claim if succeeds { is_first_fit(examples, request, first_size, result.mapping) }
-  claim if succeeds and result.mapping.method is :hashing {
-    collisions.keeps_risk(request.goal, result.mapping.output_size)
-  }
-
-  claim if succeeds {
-    keeps_distances(result.mapping, examples, request.goal.tolerance)
-  }
-
-  claim if succeeds {
-    identical(result.distortion, measure(result.mapping, examples))
-  }
-
   profile = profile_of(examples)
   (mapping, found) = first_within_tolerance(first_size, examples, profile, request)
-
-  prove found.distortion.distance_count >= 0
 
   // Every size skips the same pairs, so a larger one wouldn't help.
   if found.last_skipped is some((first, second))
@@ -90,16 +75,19 @@ fn first_within_tolerance<T: Coordinate>(
   proved require profile.describes(examples)
   claim succeeds == has_a_fit(examples, request, first_size)
   claim if succeeds { is_first_fit(examples, request, first_size, result.0) }
-  claim if succeeds {
-    result.1.skipped_count == skipped_count(examples)
-      and result.1.distortion.distance_count == measured_count(examples)
-      and (result.1.skipped_count == 0 or result.1.last_skipped is not none)
-  }
-
+  claim if succeeds { result.1.has_counted(examples) }
   claim if succeeds {
     1.0 - result.1.distortion.lowest_ratio <= request.goal.tolerance
       and result.1.distortion.highest_ratio - 1.0 <= request.goal.tolerance
   }
+
+  claim if succeeds and result.0.method is :hashing {
+    collisions.keeps_risk(request.goal, result.0.output_size)
+  }
+
+  claim if succeeds { keeps_distances(result.0, examples, request.goal.tolerance) }
+
+  claim if succeeds { identical(result.1.distortion, measure(result.0, examples)) }
 
   var least = first_size, worst = 0.0
   for misses in 0..attempt_count {
@@ -125,7 +113,8 @@ fn first_within_tolerance<T: Coordinate>(
   fail :too_distorted(worst)
 }
 
-// The mapping to try, which has at least `least` outputs.
+// The mapping to try, with at least `least` outputs. It fails if that many would save nothing, or
+// be beyond the limit.
 fn plan(least: Int, profile: Profile, request: Request) -> Mapping fails Problem {
   require least >= 1
 

@@ -34,12 +34,3 @@ spec fn Distortion.has_recorded<T: Coordinate>(
 spec fn is_before(a: Int, b: Int, earlier: Int, later: Int) -> Bool {
   b < later or (b == later and a < earlier)
 }
-
-// Whether the pair is a skipped one, or else none was skipped.
-spec fn names_a_skipped_pair<T: Coordinate>(
-  examples: [Vector<T>],
-  count: Int,
-  pair: (Int, Int)?,
-) -> Bool {
-  if pair is some((earlier, later)) { is_skipped(examples, earlier, later) } else { count == 0 }
-}
