@@ -24,7 +24,6 @@
 - The pair that `:too_alike` names is the last one skipped, with its lower position first.
 - Rounding can still distort two float examples that are just too far apart to count as equal, if they differ in a great many coordinates. They're measured, so the fit may grow or fail.
 - A sketch's length or distance is infinite if the estimate is beyond the largest float, which takes sums or updates. Such an estimate has infinite ends, so only an infinite radius reaches it, whatever the tolerance.
-- Sketches have no `==` outside the package. Compare their `unscaled()` numbers, or use `distance`.
 - A search for fewer than 0 nearest finds nothing, as one for 0 does. A radius of -0.0 counts as 0.
 - A search checks its query, radius and tolerance, in that order, even if it could find nothing. An update checks its id first.
 - A collection is saved in rising order of id, however it was filled. A save in another order still reads.
