@@ -77,7 +77,7 @@ The proofs suppose that memory doesn't run out, and `stet prove deps` repeats th
 - The matrices agree with a slow model, and keep one vector's length over hundreds of seeds. All but `:hadamard` keep the distances among 100 vectors, and the method for dense data keeps them on patches of drawn shapes and places.
 - A fit's planned size, its choice of method, its `mean_nonzeros`, `beats_sparse_form()` and `scale()` are right.
 - Hashing's calculated risk agrees with a slow model and with 50-digit decimals, and that model agrees with the misses of small mappings. When hashing gets more outputs, they're the fewest that will do.
-- Projections and updates of floats are finite, and right up to rounding, and the two forms of a vector give the same bits. Sparse floats out of order, and updates above 1e50, are accepted or refused as they should be.
+- Projections and updates of floats are finite, and the two forms of a vector give the same bits. Their sums and updates are right only up to rounding. Sparse floats out of order, and updates above 1e50, are accepted or refused as they should be.
 - A seed gives the numbers that it always has, and what's saved, then or now, reads back.
 - Refusals give the right reasons (a few of which are proved), and `==` on sketches doesn't compile.
 - The scripts in test/ try a million coordinates, the limit on outputs, and the memory of large collections and merges. They also check that a merge's time doesn't follow the size of your collection, and run this page's examples in a new project. Other timings were measured by hand.
@@ -148,7 +148,7 @@ fn main() {
 
 ## Saving
 
-Mappings, sketches and collections can be saved with `json` or `bytes`. A mapping is just its method, its seed and its two sizes. A saved sketch includes its mapping, and a collection has it once. A collection fails to read if it repeats an id, or has a sketch or a mapping that wouldn't read by itself.
+Mappings, sketches and collections can be saved with `json` or `bytes`. A mapping is just its method, its seed and its two sizes. A saved sketch includes its mapping, and a collection has it once. One whose mapping is beyond the limit on outputs fails to read, whichever version wrote it. A collection also fails if it repeats an id, or has a sketch or a mapping that wouldn't read by itself.
 
 **Saves have no checksum.** Damage that leaves one well formed goes unnoticed, so add your own if that matters.
 
@@ -169,7 +169,7 @@ Unless you give a `method`, a fit chooses one by the examples' mean number of no
 
 A fit starts from the usual size, which is Achlioptas's bound for random signs. A tenth of the tolerance takes about 100 times the outputs. If an example's distance misses the tolerance, the size grows by half, and after four sizes the fit fails with `:too_distorted`. That check takes time in proportion to the square of the number of examples.
 
-Hashing may get more outputs. Its calculated risk is one pair's chance of missing, times the number of pairs among `vector_count` vectors. Wherever a fit would use hashing, it takes the fewest outputs that keep the risk, counting from that size up. It then chooses the method again, unless you gave one.
+Hashing may get more outputs. Its calculated risk is one pair's chance of missing, times the number of pairs among `vector_count` vectors. Wherever a fit would use hashing, it takes the fewest outputs that keep the risk, counting from the usual size up, or from the size that it has grown to. It then chooses the method again, unless you gave one.
 
 With no examples, `shrink.size_for(tolerance, vector_count)` gives the usual size, and `Mapping(method, seed, input_size, output_size)` makes a mapping. **`size_for` doesn't allow for hashing,** so get a hashing mapping from `fit` if the risk matters. It also gives sizes that are beyond the limit on outputs.
 

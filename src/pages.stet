@@ -4,6 +4,8 @@
 // that has more than this many numbers. One list of all the rows couldn't shrink without a copy.
 const few_numbers = 1024
 
+// Don't share the pages by `Frozen`. It would make a copy cheap, but every program that saves a
+// collection would fail its next release with `old-bytes`.
 internal type Pages<N: Number> {
   internal readonly width: Size,
   internal readonly size: Size,
