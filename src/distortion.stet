@@ -83,6 +83,8 @@ internal fn survey<T: Coordinate>(mapping: Mapping, examples: [Vector<T>]) -> Su
       invariant seen.has_recorded(mapping, examples, earlier, later)
       invariant seen.distance_count == measured_before + measured_from(examples, later, earlier)
       invariant skipped == skipped_before + skipped_from(examples, later, earlier)
+
+      // The pair that's kept for `:too_alike` is one that really was skipped.
       invariant names_a_skipped_pair(examples, skipped, last_skipped)
 
       // Only a measured pair needs its estimate, but this loop is 8% faster if that comes first.
